@@ -1,0 +1,53 @@
+// The twelve keys, and the grid that they move around in.
+
+pub const columns = 3
+pub const rows = 4
+pub const spot_count = columns * rows
+
+pub type Digit = Int where 0 <= it <= 9
+pub type Key = digit(Digit) | erase | call
+
+// A place in the grid. They're numbered in reading order, from the top left.
+pub type Spot = Int where 0 <= it < spot_count
+
+pub fn Key.label(self) -> Text {
+  match self {
+    :digit(digit) => "{digit}"
+    :erase => "Erase"
+    :call => "Call"
+  }
+}
+
+pub fn row_of(spot: Spot) -> Int { spot / columns }
+pub fn column_of(spot: Spot) -> Int { spot % columns }
+
+// A finger reaches its own spot, and those that touch it at a side or a corner.
+pub fn reaches(finger: Spot, spot: Spot) -> Bool {
+  (row_of(finger) - row_of(spot)).abs() <= 1 and (column_of(finger) - column_of(spot)).abs() <= 1
+}
+
+pub type Keypad { pub readonly keys: [Key; spot_count] }
+  // The keypad always has each key exactly once.
+  claim every key: Key { @keys.count_of(key) == 1 }
+
+// The layout of an ordinary telephone, with Erase and Call on either side of the 0.
+pub fn Keypad.new() -> Keypad {
+  Keypad {
+    keys: [
+      :digit(1), :digit(2), :digit(3),
+      :digit(4), :digit(5), :digit(6),
+      :digit(7), :digit(8), :digit(9),
+      :erase, :digit(0), :call,
+    ],
+  }
+}
+
+pub fn Keypad.spot_of(self, key: Key) -> Spot {
+  claim @keys[result] == key
+  claim never panics
+
+  @keys.find(key) else panic("every key is on the keypad")
+}
+
+// This is the only way to change a keypad.
+pub fn Keypad.swap(edit self, first: Spot, second: Spot) { @keys.swap(first, second) }
