@@ -63,7 +63,7 @@ fn rotate(edit pad: Keypad, spots: [Spot]) {
 
 // Where a habit sends the key at `from`. This says it by rows and columns, apart from the swaps
 // that do the work.
-spec fn destination(habit: Habit, pressed: Int, erase: Int, from: Int) -> Int {
+pub spec fn destination(habit: Habit, pressed: Int, erase: Int, from: Int) -> Int {
   (row, column) = (from / 3, from % 3)
   is_in_row = row == pressed / 3
   is_in_column = column == pressed % 3

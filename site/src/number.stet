@@ -1,0 +1,28 @@
+// A telephone number. It's a list of digits, since it may begin with 0.
+import ./keypad { Digit }
+
+pub const fewest_digits = 2
+pub const most_digits = 7
+
+pub type Number = List<Digit> where fewest_digits <= it.size <= most_digits
+
+// Reads a number as people write it, with or without spaces and hyphens.
+pub fn read(text: Str) -> Number? {
+  var digits = List<Digit>()
+  for byte in text.bytes {
+    if byte is ' ' | '-' { continue }
+    digits.push(try Digit.of(try byte.to_digit(10)))
+  }
+
+  Number.of(digits)
+}
+
+pub fn written(digits: [Digit]) -> Text { digits.map(digit => "{digit}").join("") }
+
+expect read("007") == some([0, 0, 7])
+expect read(" 867-53 09") == some([8, 6, 7, 5, 3, 0, 9])
+expect ["", "4", "4-", "12345678", "12a", "+44", "1.5", "٤٢"].all(text => read(text) is none)
+
+test "a number reads back as it was written" (number: Number) {
+  expect read(written(number)) == some(number)
+}
