@@ -1,0 +1,18 @@
+import ./phone { keys }
+
+test "a route counts only if every press is allowed and the last one connects" {
+  expect connects([8, 0], keys("80C"))
+  expect not connects([8, 0], keys("80"))
+  expect not connects([8, 0], keys("<80C"))
+  expect not connects([8, 0], keys("80CC"))
+  expect not connects([8, 1], keys("80C"))
+}
+
+test "every number of three digits has a route" {
+  first = each(0..=9)
+  for second in 0..=9 {
+    for third in 0..=9 { expect Puzzle.of([first, second, third]) is not none }
+  }
+}
+
+test "a number of any length has a route" (number: Number) { expect Puzzle.of(number) is not none }

@@ -1,0 +1,46 @@
+import ./number { Number }
+import ./phone { dialing, keys }
+
+// Tries every sequence of at most this many presses, with none of the solver's shortcuts.
+fn can_finish_within(phone: Phone, presses: Int) -> Bool {
+  if phone.is_connected { return true }
+  presses > 0
+    and phone.keypad.keys.any(
+      key => phone.can_press(key) and can_finish_within(phone.after(key), presses - 1)
+    )
+}
+
+// Takes each of these presses that happens to be in reach.
+fn wander(number: Number, presses: [Key]) -> Phone {
+  var phone = Phone(number)
+  for key in presses { _ = phone.press(key) }
+  phone
+}
+
+fn finishes(start: Phone, route: [Key]) -> Bool {
+  var phone = copy start
+  for key in route {
+    if phone.press(key) == :refused { return false }
+  }
+
+  phone.is_connected
+}
+
+expect shortest_route(dialing("80")) == some(keys("80C"))
+expect shortest_route(dialing("80", "809")).map(route => route.size) == some(2)
+expect shortest_route(dialing("80", "80C")) == some([])
+expect shortest_route(dialing("1234567"), budget: 5) is none
+
+test "no sequence beats the solver's" {
+  (first, second) = (each(0..=9), each(0..=9))
+  phone = Phone([first, second])
+  route = shortest_route(phone) else panic("no route")
+  expect finishes(phone, route)
+  expect not can_finish_within(phone, route.size - 1)
+}
+
+test "a call can be rescued from any mess" (number: Number, presses: List<Key>) {
+  phone = wander(number, presses)
+  route = shortest_route(phone) else panic("no route")
+  expect finishes(phone, route)
+}
