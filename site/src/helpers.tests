@@ -1,0 +1,22 @@
+// Steps and questions that the page tests share.
+import test_tabs { BrowserTab, css }
+import ./phone { keys }
+
+// Clicks keys such as "52<C", where < is Erase and C is Call.
+pub fn dial(tab: BrowserTab, presses: Str) {
+  for key in keys(presses) { tab.click(button_for(key.label())) }
+}
+
+pub fn button_for(label: Str) -> Text { css(".spots [aria-label='{label}']") }
+
+// The labels of the keypad's buttons, row by row.
+pub fn layout(tab: BrowserTab) -> Text {
+  List.filled_by(12, i => tab.name_of(css(".spots :nth-child({i + 1})"))).join(" ")
+}
+
+// The digits on the display, with the wrong ones in brackets.
+pub fn display(tab: BrowserTab) -> Text {
+  right = tab.texts(css(".digits span")).join("")
+  wrong = tab.texts(css(".digits del")).join("")
+  if wrong.is_empty() { right } else { "{right}[{wrong}]" }
+}

@@ -1,0 +1,28 @@
+.keys { position: absolute; inset: 39.5% 14.3% auto }
+.keys > svg { display: block; width: 100%; overflow: visible; pointer-events: none }
+
+.spots { position: absolute; inset: 0; display: grid; grid-template: repeat(4, 1fr) / repeat(3, 1fr) }
+.spots button { min-height: 0; border-radius: 5cqw; background: none; cursor: pointer; touch-action: manipulation }
+.spots button[aria-disabled=true] { cursor: not-allowed }
+.spots button:focus-visible { outline: 3px dashed white; outline-offset: -2px }
+
+.cap { color: var(--tint-dark); transition: translate 0.5s 0.1s cubic-bezier(0.5, 0, 0.2, 1.15) }
+.top, .side, .cap text { transition: fill 0.3s }
+.top { fill: var(--tint) }
+.side { fill: color-mix(in srgb, var(--tint) 45%, var(--tint-dark)) }
+.cap text { fill: var(--ink); font-family: var(--font-digits); font-weight: 700; text-anchor: middle }
+.digit { font-size: 40px }
+.word { font-size: 15px }
+
+.far { color: color-mix(in srgb, var(--tint) 70%, #3a2226) }
+.far .top { fill: color-mix(in srgb, var(--tint) 16%, #3a2226) }
+.far .side { fill: #2a171b }
+.far text { fill: currentColor }
+
+.finger { transition: translate 0.15s }
+.ring { fill: none; stroke: white; stroke-width: 3 }
+.hand { filter: drop-shadow(0 2px 2px #0007); animation: poke 0.35s }
+.glove, .cuff { fill: white; stroke: var(--ink); stroke-width: 2; stroke-linejoin: round }
+.cuff { fill: #2f7f86 }
+
+@keyframes poke { 35% { translate: -14px -12px } }

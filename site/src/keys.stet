@@ -1,0 +1,70 @@
+// The keypad. Its caps slide about, under a grid of clear buttons that stay still, so that a click
+// or the focus never has to chase a key.
+import ./game
+import ./grid { center_of }
+import ./key_art { KeyIcon, tint_of }
+import ./keypad { Key, Keypad, Spot }
+
+// The caps are always drawn in this order, since moving an element would cut its transition short.
+const all_keys = Keypad().keys
+
+pub view Keys() {
+  <div class="keys">
+    <svg viewBox="0 0 300 344" aria-hidden="true">
+      for i, key in all_keys key i { <Cap of={key}/> }
+      <Finger spot={game.phone.finger}/>
+    </svg>
+    <div class="spots" role="group" aria-label="Keypad">
+      for spot, key in game.phone.keypad.keys key spot {
+        <button
+          class="plain"
+          aria-label={key.label()}
+          aria-current={if spot == game.phone.finger { "location" }}
+          aria-disabled={not game.phone.can_press(key)}
+          on.click={game.press(key)}
+        ></button>
+      }
+    </div>
+  </div>
+}
+
+view Cap(of: Key) {
+  center = center_of(game.phone.keypad.spot_of(of))
+
+  <g
+    class="cap {tint_of(of)}"
+    class.far={not game.phone.can_press(of)}
+    data-key={of.label()}
+    style.translate="{center.x}px {center.y}px"
+  >
+    <rect class="side" x="-43" y="-32" width="86" height="70" rx="17"/>
+    <rect class="top" x="-43" y="-38" width="86" height="69" rx="17"/>
+    if of is :digit(digit) {
+      <text class="digit" x="-14" y="11">{digit}</text>
+      <KeyIcon of={of} x="7" y="-15" width="24" height="24"/>
+    } else {
+      <KeyIcon of={of} x="-15" y="-28" width="30" height="30"/>
+      <text class="word" y="20">{of.label()}</text>
+    }
+  </g>
+}
+
+view Finger(spot: Spot) {
+  center = center_of(spot)
+
+  <g class="finger" style.translate="{center.x}px {center.y}px">
+    <rect class="ring" x="-47" y="-42" width="94" height="84" rx="21"/>
+    <g class="hand" key={game.phone.presses.size}>
+      <g transform="translate(30 17) rotate(-28)">
+        <path
+          class="glove"
+          d={
+            "M-5 4a5 5 0 0 1 10 0v12c3-3 8-2 8 2c3-2 7-1 7 3c4-1 6 1 6 4v8c0 5-3 7-4 11h-23"
+              + "c-3-5-8-9-12-16c-2-5 4-8 8-1z"
+          }
+        />
+        <rect class="cuff" x="-4" y="43" width="29" height="8" rx="3"/>
+      </g>
+    </g>
+  </g>
+}
