@@ -1,0 +1,13 @@
+// These were worked out by a separate search, which shares no code with the solver.
+test "each call's par" {
+  expect errands.map(errand => errand.puzzle.par())
+    == [4, 5, 5, 6, 6, 8, 7, 8, 8, 9, 10, 10, 10, 10, 11, 12, 14, 14]
+}
+
+test "no number is listed twice" {
+  for i, errand in errands { expect position_of(errand.puzzle.number) == some(i) }
+}
+
+test "only the first call can be made in par without erasing" {
+  for i, errand in errands { expect errand.puzzle.route.has(:erase) == (i > 0) }
+}

@@ -1,0 +1,59 @@
+// How a finished call is rated, and the best that the player has done for each number.
+import json { Json }
+import ./number { Number }
+
+// A call can go this far over par and still earn two stars. That's two more mistakes, erased.
+pub const spare_presses = 4
+
+pub type Stars = Int where 1 <= it <= 3
+
+pub data Score { stars: Stars, presses: Size }
+Score is Json
+
+pub fn rate(presses: Size, par: Size, had_help: Bool) -> Score {
+  claim result.presses == presses
+  claim (result.stars == 3) == (presses <= par and not had_help)
+  claim (result.stars == 1) == (presses > par + spare_presses or had_help)
+
+  stars = if had_help or presses > par + spare_presses { 1 } else if presses > par { 2 } else { 3 }
+  Score { stars, presses }
+}
+
+pub type Records { best: Map<Text, Score> = Map() }
+Records is Json
+
+pub fn Records.new() -> Records { Records {} }
+
+pub fn Records.get(self, dialed: Number) -> Score? { @best.get(number.written(dialed)) }
+
+// Keeps whichever score has more stars, or else fewer presses.
+pub fn Records.add(edit self, dialed: Number, score: Score) {
+  claim @get(dialed) is some(kept) and is_as_good(kept, score)
+  claim @get(dialed) == some(score) or @get(dialed) == old @get(dialed)
+
+  // Playing again never costs the player a record, for this number or any other.
+  claim every name, before in old @best { @best.get(name) is some(now) and is_as_good(now, before) }
+
+  if @get(dialed) is some(best) and (best.stars, score.presses) >= (score.stars, best.presses) {
+    return
+  }
+
+  @best[number.written(dialed)] = score
+}
+
+spec fn is_as_good(score: Score, other: Score) -> Bool {
+  score.stars > other.stars or (score.stars == other.stars and score.presses <= other.presses)
+}
+
+expect [9, 10, 13, 14].map(presses => rate(presses, 9, false).stars) == [3, 2, 2, 1]
+expect rate(9, 9, true).stars == 1
+
+test "a quick call with help doesn't replace a slower one that earned more stars" {
+  var records = Records()
+  records.add([4, 2], rate(20, 7, false))
+  records.add([4, 2], rate(9, 7, false))
+  records.add([4, 2], rate(7, 7, true))
+  records.add([4, 2], rate(11, 7, false))
+  expect records.get([4, 2]) == some(Score { stars: 2, presses: 9 })
+  expect records.get([0, 4, 2]) is none
+}
