@@ -44,7 +44,36 @@ body {
 h1 { margin: 0; font-size: clamp(1.15rem, 4.6vw, 1.9rem); white-space: nowrap }
 h1 em { display: inline-block; rotate: -4deg; color: var(--primary-text) }
 
-.stage { width: clamp(20rem, (100dvh - 9.5rem) * 420 / 620, 32rem); margin-inline: auto }
+.sheet {
+  padding: 1rem 1.15rem;
+  border-radius: var(--radius);
+  background: var(--paper);
+  box-shadow: 0 1px 2px #0002, 0 6px 16px #0001;
+}
+
+.eyebrow {
+  margin: 0;
+  color: var(--muted-foreground);
+  font: 600 0.72rem / 1.5 var(--font-sans);
+  letter-spacing: 0.09em;
+  text-transform: uppercase;
+}
+
+/* On a phone everything is in one column, and a wider window gets two or three. */
+main { display: grid; align-items: start; gap: 1rem 2rem; padding-top: 0.5rem }
+.stage { width: min(100%, 26rem); margin-inline: auto }
+
+@media (width < 46rem) {
+  .room { padding-inline: 0.75rem }
+  .room > header { height: 3.25rem }
+  .sheet { padding: 0.7rem 0.9rem }
+  main { gap: 0.6rem }
+}
+
+@media (width >= 46rem) {
+  main { grid-template-columns: minmax(0, 21rem) auto; grid-template-rows: auto auto 1fr; justify-content: center }
+  .stage { grid-area: 1 / 2 / 4; width: clamp(20rem, (100dvh - 9.5rem) * 420 / 620, min(32rem, 42vw)) }
+}
 
 @media (prefers-reduced-motion: reduce) {
   *, ::before, ::after { animation: none !important; transition: none !important }

@@ -1,11 +1,14 @@
 // A puzzle in which the player dials a number on a keypad that won't keep still.
+import ./note { Note, Progress }
 import ./telephone { Telephone }
 
 view Page() {
   <div class="room">
     <header><h1>"The " <em>"Restless"</em> " Telephone"</h1></header>
     <main>
+      <Note/>
       <section class="stage" aria-label="Telephone"><Telephone/></section>
+      <Progress/>
     </main>
   </div>
 }

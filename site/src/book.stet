@@ -1,6 +1,7 @@
 // The phone book: the calls that teach the game, from the easiest to the hardest.
 import ./number { Number }
 import ./puzzle { Puzzle }
+import ./score { Records }
 
 pub data Errand { name: Text, reason: Text, greeting: Text, puzzle: Puzzle }
 pub data Chapter { title: Text, errands: List<Errand> }
@@ -16,6 +17,17 @@ pub const errands: List<Errand> = chapters.flat_map(chapter => chapter.errands)
 
 pub fn position_of(number: Number) -> Int? {
   errands.find_where(errand => errand.puzzle.number == number)
+}
+
+// The first call that hasn't been made yet, looking on from this position and then from the start.
+pub fn next_errand(records: Records, after: Int? = none) -> Errand? {
+  start = after.map(position => position + 1) else 0
+  for step in 0..errands.size {
+    errand = errands[(start + step) % errands.size]
+    if records.get(errand.puzzle.number) is none { return errand }
+  }
+
+  none
 }
 
 fn entry(digits: Str, name: Str, reason: Str, greeting: Str) -> Errand {

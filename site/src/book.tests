@@ -11,3 +11,14 @@ test "no number is listed twice" {
 test "only the first call can be made in par without erasing" {
   for i, errand in errands { expect errand.puzzle.route.has(:erase) == (i > 0) }
 }
+
+test "the next call skips those that are done, and comes back for those that were missed" {
+  var records = Records()
+  for i, errand in errands {
+    if i is not 1 | 4 { records.add(errand.puzzle.number, score.rate(30, 9, false)) }
+  }
+
+  expect next_errand(records) == some(errands[1])
+  expect next_errand(records, after: 1) == some(errands[4])
+  expect next_errand(records, after: 17) == some(errands[1])
+}

@@ -4,7 +4,11 @@ import ./phone { keys }
 
 // Clicks keys such as "52<C", where < is Erase and C is Call.
 pub fn dial(tab: BrowserTab, presses: Str) {
-  for key in keys(presses) { tab.click(button_for(key.label())) }
+  for key in keys(presses) {
+    button = button_for(key.label())
+    if tab.attribute(button, "aria-disabled") == "true" { panic("{key.label()} is out of reach") }
+    tab.click(button)
+  }
 }
 
 pub fn button_for(label: Str) -> Text { css(".spots [aria-label='{label}']") }
@@ -13,6 +17,11 @@ pub fn button_for(label: Str) -> Text { css(".spots [aria-label='{label}']") }
 pub fn layout(tab: BrowserTab) -> Text {
   List.filled_by(12, i => tab.name_of(css(".spots :nth-child({i + 1})"))).join(" ")
 }
+
+// The presses so far, par and the player's best.
+pub fn tally(tab: BrowserTab) -> List<Text> { tab.texts(css(".progress dd")) }
+
+pub fn stars_won(tab: BrowserTab) -> Int { tab.count(css(".answer .earned")) }
 
 // The digits on the display, with the wrong ones in brackets.
 pub fn display(tab: BrowserTab) -> Text {

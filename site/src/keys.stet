@@ -14,7 +14,7 @@ pub view Keys() {
       for i, key in all_keys key i { <Cap of={key}/> }
       <Finger spot={game.phone.finger}/>
     </svg>
-    <div class="spots" role="group" aria-label="Keypad">
+    <div class="spots" role="group" aria-label="Keypad" inert={game.phone.is_connected}>
       for spot, key in game.phone.keypad.keys key spot {
         <button
           class="plain"

@@ -20,7 +20,7 @@ pub fn rate(presses: Size, par: Size, had_help: Bool) -> Score {
 }
 
 pub type Records { best: Map<Text, Score> = Map() }
-Records is Json
+pub Records is Json
 
 pub fn Records.new() -> Records { Records {} }
 

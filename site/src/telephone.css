@@ -34,11 +34,11 @@
 }
 
 .display p { margin: 0; white-space: nowrap }
-.goal { font-size: 3.7cqw; line-height: 1.25; text-transform: uppercase; letter-spacing: 0.1em }
+.goal { display: flex; align-items: baseline; justify-content: space-between; font-size: 3.5cqw; line-height: 1.25; text-transform: uppercase; letter-spacing: 0.04em }
 .goal b { color: var(--gold); font-size: 4.6cqw }
 .digits { display: flex; align-items: center; gap: 0.8cqw; height: 9.6cqw; font-size: 8cqw; font-weight: 700 }
 .digits small { color: inherit; font-size: 3.6cqw }
-.digits del { color: #ff9282; text-decoration-thickness: 0.5cqw }
+.digits del { color: #ff9282; text-decoration: underline 0.5cqw; text-underline-offset: 0.8cqw }
 .digits::after { content: ""; width: 0.7cqw; height: 6.4cqw; background: currentColor; animation: caret 1.1s steps(1) infinite }
 .connected .digits::after { display: none }
 

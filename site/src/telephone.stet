@@ -1,5 +1,6 @@
 // The telephone, with its handset, its face and its display.
 import math { tau }
+import ./answer { Answer }
 import ./game
 import ./grid { center_of }
 import ./keys { Keys }
@@ -30,6 +31,7 @@ pub view Telephone() {
     </svg>
     <Display/>
     <Keys/>
+    if game.final_score is some(earned) { <Answer earned={earned}/> }
   </div>
 }
 
@@ -96,7 +98,10 @@ view Display() {
   hidden_count = max(phone.display.size - display_width, 0)
 
   <div class="display">
-    <p class="goal">"Dial " <b>{number.written(phone.number)}</b></p>
+    <p class="goal">
+      <span>"Dial " <b>{number.written(phone.number)}</b></span>
+      <span>"{phone.presses.size} / par {game.par}"</span>
+    </p>
     <p class="digits" role="group" aria-label="Display">
       if hidden_count > 0 { <small>"+{hidden_count}"</small> }
       for i, digit in phone.display if i >= hidden_count key i {

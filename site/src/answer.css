@@ -1,0 +1,25 @@
+.answer {
+  position: absolute;
+  inset: 38.1% 12.4% 3.9%;
+  display: flex;
+  flex-direction: column;
+  align-items: center;
+  justify-content: safe center;
+  gap: 2.2cqw;
+  padding: 3cqw 4cqw;
+  overflow-y: auto;
+  border-radius: 6cqw;
+  text-align: center;
+  animation: arrive 1s;
+}
+
+p { margin: 0; font-size: max(0.8rem, 3.4cqw) }
+blockquote { margin: 0; padding: 0; border: 0; color: inherit; font: italic 5.2cqw / 1.25 var(--font-heading) }
+.answer :global(.stars) { font-size: 10cqw }
+.finished { font-weight: 700 }
+.row { justify-content: center; --gap: 0.4rem }
+
+/* The card waits for the ring, and takes no clicks meanwhile, in case Call was double-clicked. */
+@keyframes arrive {
+  0%, 65% { opacity: 0; scale: 0.9; pointer-events: none }
+}

@@ -1,0 +1,66 @@
+import test_tabs { css, open_tab, wait }
+import ./helpers { dial, display, layout, stars_won, tally }
+
+with test_tabs
+
+test "a call in par earns three stars, and leads on to the next" {
+  tab = open_tab("/")
+  expect tab.texts(css(".note > *"))[..3] == ["Call 1 of 18", "Grandma", "589"]
+  expect tally(tab) == ["0", "4", "–"]
+  dial(tab, "589")
+  expect tab.count(css(".answer")) == 0
+  dial(tab, "C")
+  wait(1s)
+  expect tab.is_visible("4 presses. It can’t be done in fewer.") and stars_won(tab) == 3
+  expect tally(tab) == ["4", "4", "4"]
+
+  tab.click("Next call")
+  expect tab.texts(css(".note > *"))[..3] == ["Call 2 of 18", "The diner", "86"]
+  expect tally(tab) == ["0", "5", "–"]
+  expect display(tab) == "" and layout(tab) == "1 2 3 4 5 6 7 8 9 Erase 0 Call"
+}
+
+test "mistakes, erasing and wrong numbers all count as presses" {
+  tab = open_tab("/")
+  dial(tab, "580<")
+  expect tab.texts(css(".goal span")) == ["Dial 589", "4 / par 4"]
+  expect List.filled_by(4, i => tab.name_of(css(".trail > :nth-child({i + 1})")))
+    == ["5", "8", "0", "Erase"]
+  dial(tab, "C9C")
+  wait(1s)
+  expect tab.is_visible("7 presses, 3 over par.") and stars_won(tab) == 2
+  expect tab.count(css(".trail .over")) == 3
+}
+
+test "starting over puts back the keys, the finger and the count" {
+  tab = open_tab("/")
+  expect tab.is_disabled("Start over")
+  dial(tab, "14")
+  expect tab.count(css(".trail .unused")) == 2
+  tab.click("Start over")
+  expect display(tab) == "" and layout(tab) == "1 2 3 4 5 6 7 8 9 Erase 0 Call"
+  expect tab.name_of(css(".spots [aria-current]")) == "5" and tally(tab)[0] == "0"
+}
+
+test "a worse try leaves the record alone" {
+  tab = open_tab("/")
+  dial(tab, "589C")
+  wait(1s)
+  tab.click("Dial again")
+  dial(tab, "580<C9C")
+  expect tally(tab) == ["7", "4", "4"] and tab.count(css(".progress .earned")) == 3
+}
+
+test "a new visit begins at the first call that hasn't been made" {
+  tab = open_tab("/")
+  dial(tab, "589C")
+  expect open_tab("/").is_visible("The diner")
+}
+
+test "records that can't be read don't stop the game" {
+  tab = open_tab("/")
+  tab.store(:local, "restless-telephone.records", `{"best":{"589":{"stars":9,"presses":-1}}}`)
+  tab.reload()
+  dial(tab, "589C")
+  expect tally(tab) == ["4", "4", "4"]
+}

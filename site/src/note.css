@@ -1,0 +1,48 @@
+.note { position: relative; rotate: -1deg; border-radius: 3px }
+
+/* A strip of tape holds the note to the wall. */
+.note::before {
+  content: "";
+  position: absolute;
+  inset: -0.65rem 36% auto;
+  height: 1.3rem;
+  rotate: 2deg;
+  background: #8fc4c2b3;
+}
+
+h2 { margin: 0.15rem 0 0; font: 700 1.6rem / 1.15 var(--font-heading) }
+.target { margin: 0; color: var(--primary-text); font: 700 2.5rem / 1.3 var(--font-digits); letter-spacing: 0.08em }
+.reason { margin: 0 }
+
+.progress { display: grid; gap: 0.8rem }
+dl { display: flex; justify-content: space-between; margin: 0 }
+dt { color: var(--muted-foreground); font-size: 0.8rem }
+dd { margin: 0; font: 700 1.4rem / 1.2 var(--font-digits) }
+dd :global(.stars) { font-size: 0.9rem }
+
+.trail { display: flex; flex-wrap: wrap; gap: 4px; max-height: 6rem; margin: 0; padding: 0; overflow-y: auto; list-style: none }
+
+.trail li {
+  display: grid;
+  place-items: center;
+  width: 1.65rem;
+  height: 1.65rem;
+  margin: 0;
+  border: 1px solid var(--tint-dark);
+  border-radius: 7px;
+  background: var(--tint);
+  color: var(--ink);
+  font: 700 0.9rem var(--font-digits);
+}
+
+.trail .over { border-radius: 50%; opacity: 0.7 }
+.trail .unused { border: 1px dashed var(--muted-foreground) }
+.actions { display: flex; flex-wrap: wrap; gap: 0.5rem }
+.actions button { flex: 1 }
+
+@media (width < 46rem) {
+  .note { display: grid; grid-template-columns: 1fr auto; column-gap: 0.5rem; rotate: none }
+  .note h2 { grid-row: 2; margin: 0; font-size: 1.15rem }
+  .target { grid-area: 1 / 2 / 3; align-self: center; font-size: 1.7rem }
+  .reason { grid-column: 1 / 3; font-size: 0.85rem; line-height: 1.35 }
+}
