@@ -1,4 +1,5 @@
 // A puzzle in which the player dials a number on a keypad that won't keep still.
+import ./caption { Caption }
 import ./note { Note, Progress }
 import ./telephone { Telephone }
 
@@ -7,7 +8,7 @@ view Page() {
     <header><h1>"The " <em>"Restless"</em> " Telephone"</h1></header>
     <main>
       <Note/>
-      <section class="stage" aria-label="Telephone"><Telephone/></section>
+      <section class="stage" aria-label="Telephone"><Telephone/><Caption/></section>
       <Progress/>
     </main>
   </div>

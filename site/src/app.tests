@@ -22,7 +22,7 @@ test "the keys that are lit are the ones around the finger" {
 
 test "a key that's out of reach does nothing" {
   tab = open_tab("/")
-  tab.fire_event(button_for("0"), "click")
+  tab.click(button_for("0"))
   expect display(tab) == "" and layout(tab) == "1 2 3 4 5 6 7 8 9 Erase 0 Call"
 }
 

@@ -21,6 +21,8 @@ pub fn layout(tab: BrowserTab) -> Text {
 // The presses so far, par and the player's best.
 pub fn tally(tab: BrowserTab) -> List<Text> { tab.texts(css(".progress dd")) }
 
+pub fn caption(tab: BrowserTab) -> List<Text> { tab.texts(css(".caption p")) }
+
 pub fn stars_won(tab: BrowserTab) -> Int { tab.count(css(".answer .earned")) }
 
 // The digits on the display, with the wrong ones in brackets.

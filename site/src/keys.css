@@ -19,6 +19,11 @@
 .far .side { fill: #2a171b }
 .far text { fill: currentColor }
 
+.halo { fill: none; stroke: var(--gold); stroke-width: 5; opacity: 0; transition: opacity 0.3s }
+.wanted .halo { opacity: 1; filter: drop-shadow(0 0 5px var(--gold)) }
+.wanted { animation: fidget 3s 1s infinite }
+.refused { animation: refuse 0.4s }
+
 .finger { transition: translate 0.15s }
 .ring { fill: none; stroke: white; stroke-width: 3 }
 .hand { filter: drop-shadow(0 2px 2px #0007); animation: poke 0.35s }
@@ -26,3 +31,5 @@
 .cuff { fill: #2f7f86 }
 
 @keyframes poke { 35% { translate: -14px -12px } }
+@keyframes fidget { 84%, 100% { rotate: 0deg } 88%, 96% { rotate: -3deg } 92% { rotate: 3deg } }
+@keyframes refuse { 20%, 60% { rotate: -7deg } 40%, 80% { rotate: 7deg } }

@@ -34,11 +34,14 @@ view Cap(of: Key) {
   <g
     class="cap {tint_of(of)}"
     class.far={not game.phone.can_press(of)}
+    class.wanted={of == game.phone.wanted_key()}
+    class.refused={game.last_press == some(game.Press { key: of, outcome: :refused })}
     data-key={of.label()}
     style.translate="{center.x}px {center.y}px"
   >
     <rect class="side" x="-43" y="-32" width="86" height="70" rx="17"/>
     <rect class="top" x="-43" y="-38" width="86" height="69" rx="17"/>
+    <rect class="halo" x="-43" y="-38" width="86" height="76" rx="17"/>
     if of is :digit(digit) {
       <text class="digit" x="-14" y="11">{digit}</text>
       <KeyIcon of={of} x="7" y="-15" width="24" height="24"/>

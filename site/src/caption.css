@@ -1,0 +1,3 @@
+.caption { min-height: 3.1rem; margin-top: 0.4rem; text-align: center; font-size: 0.95rem; line-height: 1.4 }
+p { margin: 0 }
+.need { font-weight: 700 }

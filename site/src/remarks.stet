@@ -1,0 +1,39 @@
+// The sentences that tell the player what just happened, and what's needed now.
+import ./habit { habit_of }
+import ./keypad { Key }
+import ./number
+import ./phone { Outcome, Phone }
+
+// `phone` is as the press left it.
+pub fn about_press(key: Key, outcome: Outcome, phone: Phone) -> Text {
+  match outcome {
+    :dialed => about_key(key)
+    :erased => "Erased. The keys stay where they are."
+    :nothing_to_erase => "Nothing to erase, but it’s somewhere to put a finger."
+    :wrong_number if phone.display.is_empty() => "Just a dial tone."
+    :wrong_number if phone.wrong_count() == 0 => "That’s only part of the number."
+    :wrong_number => "Wrong number. Nobody answers."
+    :connected => "Connected to {number.written(phone.number)}!"
+    :refused => "Your finger can’t reach {key.label()} from there."
+  }
+}
+
+pub fn about_key(key: Key) -> Text {
+  match key {
+    :digit(digit) => "{digit} {habit_of(digit).description}."
+    :erase => "Erase takes off the last digit, and moves no keys."
+    :call => "Call tries the number on the display, and moves no keys."
+  }
+}
+
+pub fn about_need(phone: Phone) -> Text {
+  if phone.is_connected { return "" }
+  wanted = phone.wanted_key()
+  need = match wanted {
+    :digit(digit) => "You need the {digit}"
+    :erase => "You need Erase for {phone.wrong_count().with_noun("digit", "digits")}"
+    :call => "You need Call"
+  }
+
+  if phone.can_press(wanted) { "{need}, and it’s in reach." } else { "{need}, but it’s too far." }
+}
