@@ -1,6 +1,7 @@
 // A puzzle in which the player dials a number on a keypad that won't keep still.
 import ./caption { Caption }
 import ./note { Note, Progress }
+import ./outlook { Outlook }
 import ./telephone { Telephone }
 
 view Page() {
@@ -10,6 +11,7 @@ view Page() {
       <Note/>
       <section class="stage" aria-label="Telephone"><Telephone/><Caption/></section>
       <Progress/>
+      <Outlook/>
     </main>
   </div>
 }

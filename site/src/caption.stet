@@ -1,16 +1,24 @@
 // The two lines under the telephone.
 import ./game
+import ./peek
 import ./remarks
 
 pub view Caption() {
   <div class="caption" role="status">
-    <p>
-      if game.last_press is some(press) {
-        {remarks.about_press(press.key, press.outcome, game.phone)}
-      } else {
-        "Your finger can press any key that’s lit."
-      }
-    </p>
-    <p class="need">{remarks.about_need(game.phone)}</p>
+    if peek.key is some(key) and peek.outlook is some(next) {
+      <p>{remarks.about_key(key)}</p>
+      <p class="need">
+        {remarks.about_outlook(next)}
+        if peek.is_by_touch { " Tap again to press." }
+      </p>
+    } else {
+      <p>{@latest_news}</p>
+      <p class="need">{remarks.about_need(game.phone)}</p>
+    }
   </div>
+}
+
+live latest_news = match game.last_press {
+  some(press) => remarks.about_press(press.key, press.outcome, game.phone)
+  none => "Your finger can press any key that’s lit."
 }

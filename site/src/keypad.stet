@@ -51,3 +51,16 @@ pub fn Keypad.spot_of(self, key: Key) -> Spot {
 
 // This is the only way to change a keypad.
 pub fn Keypad.swap(edit self, first: Spot, second: Spot) { @keys.swap(first, second) }
+
+pub data Move { from: Spot, to: Spot }
+
+// Where each key goes, leaving out those that stay put.
+pub fn moves(before: Keypad, after: Keypad) -> List<Move> {
+  var found = List<Move>()
+  for from, key in before.keys {
+    to = after.spot_of(key)
+    if to != from { found.push(Move { from, to }) }
+  }
+
+  found
+}

@@ -1,9 +1,11 @@
 // The keypad. Its caps slide about, under a grid of clear buttons that stay still, so that a click
 // or the focus never has to chase a key.
+import ./arrows { Arrows }
 import ./game
 import ./grid { center_of }
 import ./key_art { KeyIcon, tint_of }
 import ./keypad { Key, Keypad, Spot }
+import ./peek
 
 // The caps are always drawn in this order, since moving an element would cut its transition short.
 const all_keys = Keypad().keys
@@ -13,19 +15,48 @@ pub view Keys() {
     <svg viewBox="0 0 300 344" aria-hidden="true">
       for i, key in all_keys key i { <Cap of={key}/> }
       <Finger spot={game.phone.finger}/>
+      if peek.outlook is some(next) {
+        <Arrows key={next.finger} before={game.phone.keypad} after={next.keypad}/>
+      }
     </svg>
     <div class="spots" role="group" aria-label="Keypad" inert={game.phone.is_connected}>
       for spot, key in game.phone.keypad.keys key spot {
-        <button
-          class="plain"
-          aria-label={key.label()}
-          aria-current={if spot == game.phone.finger { "location" }}
-          aria-disabled={not game.phone.can_press(key)}
-          on.click={game.press(key)}
-        ></button>
+        <SpotButton spot={spot} holds={key}/>
       }
     </div>
   </div>
+}
+
+// A mouse or the focus looks ahead by resting on a key. A touch can't rest, so its first tap looks.
+view SpotButton(spot: Spot, holds: Key) {
+  var is_first_tap = false
+
+  fn click() {
+    if @is_first_tap {
+      peek.look_at(spot, by_touch: true)
+    } else {
+      peek.look_away()
+      game.press(holds)
+    }
+
+    @is_first_tap = false
+  }
+
+  <button
+    class="plain"
+    aria-label={holds.label()}
+    aria-current={if spot == game.phone.finger { "location" }}
+    aria-disabled={not game.phone.can_press(holds)}
+    on.pointermove={if not event.touch { peek.look_at(spot) }}
+    on.pointerleave={if not event.touch { peek.look_away() }}
+    on.focus={peek.look_at(spot)}
+    on.blur={peek.look_away()}
+    on.pointerdown={
+      @is_first_tap = event.touch and game.phone.can_press(holds) and peek.key != some(holds)
+    }
+    on.pointercancel={@is_first_tap = false}
+    on.click={click()}
+  ></button>
 }
 
 view Cap(of: Key) {

@@ -21,8 +21,8 @@ pub fn about_press(key: Key, outcome: Outcome, phone: Phone) -> Text {
 pub fn about_key(key: Key) -> Text {
   match key {
     :digit(digit) => "{digit} {habit_of(digit).description}."
-    :erase => "Erase takes off the last digit, and moves no keys."
-    :call => "Call tries the number on the display, and moves no keys."
+    :erase => "Erase takes off a digit, and moves no keys."
+    :call => "Call tries the number, and moves no keys."
   }
 }
 
@@ -36,4 +36,11 @@ pub fn about_need(phone: Phone) -> Text {
   }
 
   if phone.can_press(wanted) { "{need}, and it’s in reach." } else { "{need}, but it’s too far." }
+}
+
+// `next` is the telephone after a press that hasn't been made yet.
+pub fn about_outlook(next: Phone) -> Text {
+  if next.is_connected { return "That would connect the call." }
+  wanted = next.wanted_key()
+  "Then {wanted.label()} would be {if next.can_press(wanted) { "in reach" } else { "too far" }}."
 }

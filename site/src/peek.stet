@@ -1,0 +1,28 @@
+// Looking ahead: what a press would do, before it's made.
+import ./game
+import ./keypad { Key, Spot }
+import ./phone { Phone }
+
+// A look is only good for the telephone that it was taken of, so it ends with the next press.
+data Look { spot: Spot, phone: Phone, by_touch: Bool }
+
+var look: Look? = none
+
+pub live key: Key? = match @look {
+  some(Look { spot, phone, .. }) if phone == game.phone => phone.keypad.keys[spot]
+  else => none
+}
+
+// The telephone after a press of that key, if it's in reach.
+pub live outlook: Phone? = match @key {
+  some(key) if game.phone.can_press(key) => game.phone.after(key)
+  else => none
+}
+
+pub live is_by_touch = @look?.by_touch else false
+
+pub fn look_at(spot: Spot, by_touch: Bool = false) {
+  @look = Look { spot, phone: game.phone, by_touch }
+}
+
+pub fn look_away() { @look = none }

@@ -1,0 +1,91 @@
+import test_tabs { BrowserTab, css, open_blank_tab, open_tab }
+import ./helpers { button_for, caption, dial, display, tally }
+
+with test_tabs
+
+fn arrows(tab: BrowserTab) -> List<Text> {
+  List.filled_by(
+    tab.count(css(".keys .arrow")),
+    i => tab.attribute(css(".keys .arrows > :nth-child({2 * i + 2})"), "data-move") else "",
+  )
+}
+
+fn miniature(tab: BrowserTab) -> Text {
+  List
+    .filled_by(12, i => tab.attribute(css(".miniature > :nth-child({i + 1})"), "data-key") else "")
+    .join(" ")
+}
+
+fn open_touch_tab() -> BrowserTab {
+  tab = open_blank_tab()
+  tab.add_touch_screen()
+  tab.visit("/")
+  tab
+}
+
+test "pointing at a key shows what it would do, without pressing it" {
+  tab = open_tab("/")
+  tab.hover(button_for("4"))
+  expect arrows(tab) == ["0 to 3", "3 to 6", "6 to 9", "9 to 0"]
+  expect miniature(tab) == "Erase 2 3 1 5 6 4 8 9 7 0 Call"
+  expect tab.texts(css(".miniature > :not(.far)")) == ["", "2", "1", "5", "4", "8"]
+  expect tab.texts(css(".miniature .finger")) == ["1"]
+  expect caption(tab) == ["4 rotates its column downward.", "Then Erase would be in reach."]
+  expect display(tab) == "" and tally(tab)[0] == "0"
+
+  tab.hover(button_for("1"))
+  expect tab.texts(css(".outlook p")) == ["Then Erase would be too far."]
+  tab.hover(css("h1"))
+  expect arrows(tab) == [] and tab.is_visible("Look ahead")
+}
+
+test "the keyboard's focus looks ahead too" {
+  tab = open_tab("/")
+  tab.focus(button_for("7"))
+  expect arrows(tab) == ["5 to 6", "6 to 5"]
+  tab.press("enter")
+  expect display(tab) == "[7]" and arrows(tab) == []
+}
+
+test "a key that's out of reach has no arrows" {
+  tab = open_tab("/")
+  tab.hover(button_for("0"))
+  expect arrows(tab) == []
+}
+
+test "a look from before doesn't come back after starting over" {
+  tab = open_tab("/")
+  tab.focus(button_for("7"))
+  tab.press("enter")
+  tab.fire_event("Start over", "click")
+  expect display(tab) == "" and arrows(tab) == []
+}
+
+test "on a touch screen, one tap looks and a second presses" {
+  tab = open_touch_tab()
+  tab.tap(button_for("4"))
+  tab.tap(button_for("5"))
+  expect display(tab) == "" and arrows(tab).size == 10
+  expect caption(tab)
+    == ["5 spins the rim clockwise.", "Then 8 would be in reach. Tap again to press."]
+  tab.tap(button_for("5"))
+  expect display(tab) == "5" and arrows(tab) == []
+
+  // The same spot has to be looked at afresh.
+  tab.tap(button_for("5"))
+  expect display(tab) == "5"
+}
+
+test "a tap on a key that's out of reach is refused at once" {
+  tab = open_touch_tab()
+  tab.tap(button_for("0"))
+  expect caption(tab)[0] == "Your finger can’t reach 0 from there."
+}
+
+test "a touch that turns into a scroll doesn't swallow the next press" {
+  tab = open_touch_tab()
+  tab.finger_down(button_for("5"), 10.0, 10.0)
+  tab.cancel_touch()
+  tab.press_in(button_for("5"), "enter")
+  expect display(tab) == "5"
+}
