@@ -68,11 +68,20 @@ main { display: grid; align-items: start; gap: 1rem 2rem; padding-top: 0.5rem }
   .room > header { height: 3.25rem }
   .sheet { padding: 0.7rem 0.9rem }
   main { gap: 0.6rem }
+  .stage { max-width: max(19rem, (100svh - 14rem) * 420 / 620) }
+  .progress, .habits { order: 1 }
 }
 
 @media (width >= 46rem) {
   main { grid-template-columns: minmax(0, 21rem) auto; grid-template-rows: auto auto 1fr; justify-content: center }
   .stage { grid-area: 1 / 2 / 4; width: clamp(20rem, (100dvh - 9.5rem) * 420 / 620, min(32rem, 42vw)) }
+  .habits { grid-column: 1 / -1 }
+}
+
+@media (width >= 68rem) {
+  main { grid-template-columns: minmax(0, 21rem) auto minmax(0, 21rem); justify-content: space-between }
+  .stage { max-width: 36vw }
+  .habits { grid-area: 1 / 3 / 4 }
 }
 
 @media (prefers-reduced-motion: reduce) {

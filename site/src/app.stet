@@ -1,5 +1,6 @@
 // A puzzle in which the player dials a number on a keypad that won't keep still.
 import ./caption { Caption }
+import ./habit_list { HabitList }
 import ./note { Note, Progress }
 import ./outlook { Outlook }
 import ./telephone { Telephone }
@@ -12,6 +13,7 @@ view Page() {
       <section class="stage" aria-label="Telephone"><Telephone/><Caption/></section>
       <Progress/>
       <Outlook/>
+      <HabitList/>
     </main>
   </div>
 }
