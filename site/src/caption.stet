@@ -11,6 +11,16 @@ pub view Caption() {
         {remarks.about_outlook(next)}
         if peek.is_by_touch { " Tap again to press." }
       </p>
+    } else if game.advice is some(advice) {
+      <p>"The operator says:"</p>
+      <p class="need">{remarks.about_advice(advice)}</p>
+    } else if game.dialer == :operator {
+      <p>
+        if game.last_press is none { "Watch closely." } else { {@latest_news} }
+      </p>
+      <p class="need">
+        if not game.phone.is_connected { "The operator is dialing." }
+      </p>
     } else {
       <p>{@latest_news}</p>
       <p class="need">{remarks.about_need(game.phone)}</p>

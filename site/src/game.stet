@@ -4,7 +4,11 @@ import ./book { Errand }
 import ./keypad { Key }
 import ./phone { Outcome, Phone }
 import ./score { Records, Score }
+import ./solver { Advice }
 
+const demonstration_pace = 1200ms
+
+pub type Dialer = player | player_with_help | operator
 pub data Press { key: Key, outcome: Outcome }
 
 live saved = storage.slot("restless-telephone.records", Records())
@@ -12,14 +16,17 @@ pub live records = @saved.value
 
 pub var errand = book.next_errand(@records) else book.errands[0]
 pub var phone = Phone(@errand.puzzle.number)
+pub var dialer = Dialer.player
 pub var last_press: Press? = none
+pub var advice: Advice? = none
 
 pub live par = @errand.puzzle.par()
+pub live can_ask = not @phone.is_connected and @dialer != :operator
 pub live best = @records.get(@phone.number)
 pub live next_errand = book.next_errand(@records, after: book.position_of(@phone.number))
 
-pub live final_score: Score? = if @phone.is_connected {
-  score.rate(@phone.presses.size, @par, false)
+pub live final_score: Score? = if @phone.is_connected and @dialer != :operator {
+  score.rate(@phone.presses.size, @par, had_help: @dialer == :player_with_help)
 } else {
   none
 }
@@ -30,14 +37,44 @@ pub fn open(take chosen: Errand) {
 }
 
 pub fn start_over() {
-  @phone = Phone(@errand.puzzle.number)
-  @last_press = none
+  demonstrate.stop()
+  reset(:player)
 }
 
+fn reset(dialer: Dialer) {
+  @phone = Phone(@errand.puzzle.number)
+  @dialer = dialer
+  @last_press = none
+  @advice = none
+}
+
+// The player keeps their hands off while the operator dials.
 pub fn press(key: Key) {
+  if @dialer != :operator { make_press(key) }
+}
+
+fn make_press(key: Key) {
   outcome = @phone.press(key)
   @last_press = Press { key, outcome }
+  if outcome != :refused { @advice = none }
   if outcome == :connected { save_score() }
+}
+
+pub fn ask_operator() {
+  if not @can_ask { return }
+  @advice = solver.advise(@phone)
+  if @advice is some(:press(_, _)) { @dialer = :player_with_help }
+}
+
+// The operator dials the number's checked sequence, slowly enough to follow.
+pub action demonstrate() {
+  restart if running
+
+  reset(:operator)
+  for key in copy @errand.puzzle.route {
+    await sleep(demonstration_pace)
+    make_press(key)
+  }
 }
 
 fn save_score() {

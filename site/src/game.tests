@@ -1,5 +1,5 @@
-import test_tabs { css, open_tab, wait }
-import ./helpers { dial, display, layout, stars_won, tally }
+import test_tabs { BrowserTab, css, open_tab, wait }
+import ./helpers { caption, dial, display, layout, stars_won, tally }
 
 with test_tabs
 
@@ -63,4 +63,59 @@ test "records that can't be read don't stop the game" {
   tab.reload()
   dial(tab, "589C")
   expect tally(tab) == ["4", "4", "4"]
+}
+
+test "the operator advises from where the player is, and that try earns one star" {
+  tab = open_tab("/")
+  dial(tab, "580")
+  tab.click("Ask the operator")
+  expect caption(tab) == ["The operator says:", "Press Erase. You’re 4 presses from an answer."]
+  expect tab.attribute(css(".advised"), "data-key") == "Erase"
+  dial(tab, "<")
+  expect tab.count(css(".advised")) == 0
+  dial(tab, "C9")
+  tab.click("Ask the operator")
+  expect caption(tab)[1] == "Press Call. You’re 1 press from an answer."
+  dial(tab, "C")
+  wait(1s)
+  expect tab.is_visible("7 presses, with the operator’s help.") and stars_won(tab) == 1
+  expect tab.is_disabled("Ask the operator")
+}
+
+test "starting over forgets the operator's help" {
+  tab = open_tab("/")
+  tab.click("Ask the operator")
+  tab.click("Start over")
+  expect tab.count(css(".advised")) == 0
+  dial(tab, "589C")
+  expect stars_won(tab) == 3
+}
+
+fn start_watching() -> BrowserTab {
+  tab = open_tab("/")
+  dial(tab, "580<C9C")
+  wait(1s)
+  tab.click("Watch it in par")
+  tab
+}
+
+test "the operator's own call can't be meddled with, and sets no record" {
+  tab = start_watching()
+  wait(1300ms)
+  expect display(tab) == "5" and caption(tab)[1] == "The operator is dialing."
+  dial(tab, "1")
+  expect display(tab) == "5" and tab.is_disabled("Ask the operator")
+  wait(5s)
+  expect tab.is_visible("The operator took 4 presses.") and stars_won(tab) == 0
+  expect tally(tab) == ["4", "4", "7"]
+}
+
+test "starting over takes the telephone back from the operator" {
+  tab = start_watching()
+  wait(1300ms)
+  tab.click("Start over")
+  wait(10s)
+  expect display(tab) == ""
+  dial(tab, "5")
+  expect display(tab) == "5"
 }

@@ -30,6 +30,10 @@
 .glove, .cuff { fill: white; stroke: var(--ink); stroke-width: 2; stroke-linejoin: round }
 .cuff { fill: #2f7f86 }
 
+.advised { color: white; animation: bob 0.5s infinite alternate }
+.advised circle { fill: #17707a; stroke: white; stroke-width: 2.5 }
+
+@keyframes bob { to { translate: 0 -4px } }
 @keyframes poke { 35% { translate: -14px -12px } }
 @keyframes fidget { 84%, 100% { rotate: 0deg } 88%, 96% { rotate: -3deg } 92% { rotate: 3deg } }
 @keyframes refuse { 20%, 60% { rotate: -7deg } 40%, 80% { rotate: 7deg } }

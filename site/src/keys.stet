@@ -1,5 +1,6 @@
 // The keypad. Its caps slide about, under a grid of clear buttons that stay still, so that a click
 // or the focus never has to chase a key.
+import icons { Icon }
 import ./arrows { Arrows }
 import ./game
 import ./grid { center_of }
@@ -15,6 +16,7 @@ pub view Keys() {
     <svg viewBox="0 0 300 344" aria-hidden="true">
       for i, key in all_keys key i { <Cap of={key}/> }
       <Finger spot={game.phone.finger}/>
+      if game.advice is some(:press(key, _)) { <Badge on_key={key}/> }
       if peek.outlook is some(next) {
         <Arrows key={next.finger} before={game.phone.keypad} after={next.keypad}/>
       }
@@ -80,6 +82,20 @@ view Cap(of: Key) {
       <KeyIcon of={of} x="-15" y="-28" width="30" height="30"/>
       <text class="word" y="20">{of.label()}</text>
     }
+  </g>
+}
+
+// The operator's mark, on the key that they advise.
+view Badge(on_key: Key) {
+  center = center_of(game.phone.keypad.spot_of(on_key))
+
+  <g
+    class="advised"
+    data-key={on_key.label()}
+    transform="translate({center.x + 35.0} {center.y - 32.0})"
+  >
+    <circle r="16"/>
+    <Icon name={icons.headset} x="-10" y="-10" width="20" height="20"/>
   </g>
 }
 

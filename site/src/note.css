@@ -38,7 +38,8 @@ dd :global(.stars) { font-size: 0.9rem }
 .trail .over { border-radius: 50%; opacity: 0.7 }
 .trail .unused { border: 1px dashed var(--muted-foreground) }
 .actions { display: flex; flex-wrap: wrap; gap: 0.5rem }
-.actions button { flex: 1 }
+.actions button { flex: auto }
+small { margin-top: -0.4rem; text-align: center }
 
 @media (width < 46rem) {
   .note { display: grid; grid-template-columns: 1fr auto; column-gap: 0.5rem; rotate: none }

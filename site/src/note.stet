@@ -33,10 +33,17 @@ pub view Progress() {
     </dl>
     <Trail/>
     <div class="actions">
-      <button disabled={game.phone.presses.is_empty()} on.click={game.start_over()}>
+      <button
+        disabled={game.phone.presses.is_empty() and game.dialer == :player}
+        on.click={game.start_over()}
+      >
         <Icon name={icons.rotate_ccw}/>"Start over"
       </button>
+      <button disabled={not game.can_ask} on.click={game.ask_operator()}>
+        <Icon name={icons.headset}/>"Ask the operator"
+      </button>
     </div>
+    <small class="muted">"With the operator’s help, a try earns one star."</small>
   </section>
 }
 

@@ -9,7 +9,8 @@ data Look { spot: Spot, phone: Phone, by_touch: Bool }
 var look: Look? = none
 
 pub live key: Key? = match @look {
-  some(Look { spot, phone, .. }) if phone == game.phone => phone.keypad.keys[spot]
+  some(Look { spot, phone, .. }) if phone == game.phone and game.dialer != :operator =>
+    phone.keypad.keys[spot]
   else => none
 }
 

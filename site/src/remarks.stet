@@ -3,6 +3,7 @@ import ./habit { habit_of }
 import ./keypad { Key }
 import ./number
 import ./phone { Outcome, Phone }
+import ./solver { Advice }
 
 // `phone` is as the press left it.
 pub fn about_press(key: Key, outcome: Outcome, phone: Phone) -> Text {
@@ -43,4 +44,12 @@ pub fn about_outlook(next: Phone) -> Text {
   if next.is_connected { return "That would connect the call." }
   wanted = next.wanted_key()
   "Then {wanted.label()} would be {if next.can_press(wanted) { "in reach" } else { "too far" }}."
+}
+
+pub fn about_advice(advice: Advice) -> Text {
+  match advice {
+    :press(key, remaining) =>
+      "Press {key.label()}. You’re {remaining.with_noun("press", "presses")} from an answer."
+    :start_over => "I can’t find a way from here. Do start over."
+  }
 }

@@ -31,7 +31,7 @@ pub view Telephone() {
     </svg>
     <Display/>
     <Keys/>
-    if game.final_score is some(earned) { <Answer earned={earned}/> }
+    if game.phone.is_connected { <Answer/> }
   </div>
 }
 
