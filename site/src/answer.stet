@@ -1,6 +1,10 @@
 // The card that covers the keypad once someone has answered.
+import browser
 import icons { Icon }
+import widgets/toasts
 import ./game
+import ./number
+import ./score { Score }
 import ./stars { Stars }
 
 pub view Answer() {
@@ -25,6 +29,16 @@ pub view Answer() {
         "Dial again"
       </button>
       <button class="small" on.click={game.demonstrate()}>"Watch it in par"</button>
+      if game.final_score is some(earned) {
+        <button
+          class="small icon"
+          aria-label="Copy a challenge for a friend"
+          data-tip="Challenge a friend"
+          on.click={copy_challenge(earned)}
+        >
+          <Icon name={icons.share_2}/>
+        </button>
+      }
     </div>
   </section>
 }
@@ -33,4 +47,18 @@ fn verdict(presses: Int) -> Text {
   if game.dialer == :player_with_help { return "{presses} presses, with the operator’s help." }
   if presses > game.par { return "{presses} presses, {presses - game.par} over par." }
   "{presses} presses. It can’t be done in fewer."
+}
+
+action copy_challenge(earned: Score) {
+  skip if running
+
+  digits = number.written(game.phone.number)
+  rating = "★".repeat(earned.stars) + "☆".repeat(3 - earned.stars)
+  link = "{window.location.origin}{window.location.pathname}?dial={digits}"
+  text = "I dialed {digits} on the Restless Telephone in {earned.presses} presses {rating} {link}"
+  if await Clipboard.write(text) {
+    toasts.show("Copied. Paste it to a friend.", kind: :success)
+  } else {
+    toasts.show("This browser wouldn’t copy it. The link is {link}", kind: :warning)
+  }
 }

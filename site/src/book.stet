@@ -30,6 +30,10 @@ pub fn next_errand(records: Records, after: Int? = none) -> Errand? {
   none
 }
 
+pub fn stars_earned(records: Records) -> Int {
+  errands.sum(errand => records.star_count(errand.puzzle.number))
+}
+
 fn entry(digits: Str, name: Str, reason: Str, greeting: Str) -> Errand {
   wanted = number.read(digits) else panic("{digits} isn't a number")
   Errand { name, reason, greeting, puzzle: Puzzle.of(wanted) else panic("{digits} has no route") }

@@ -1,7 +1,13 @@
 // The call that's being made, and the player's records.
+import locale
+import router
 import storage
+import time
+import widgets/toasts
 import ./book { Errand }
+import ./directory
 import ./keypad { Key }
+import ./number
 import ./phone { Outcome, Phone }
 import ./score { Records, Score }
 import ./solver { Advice }
@@ -14,7 +20,7 @@ pub data Press { key: Key, outcome: Outcome }
 live saved = storage.slot("restless-telephone.records", Records())
 pub live records = @saved.value
 
-pub var errand = book.next_errand(@records) else book.errands[0]
+pub var errand = linked_errand() else book.next_errand(@records) else book.errands[0]
 pub var phone = Phone(@errand.puzzle.number)
 pub var dialer = Dialer.player
 pub var last_press: Press? = none
@@ -31,7 +37,22 @@ pub live final_score: Score? = if @phone.is_connected and @dialer != :operator {
   none
 }
 
+pub fn today() -> time.Date { locale.local_date(Clock.now()) else time.date(Clock.now()) }
+
+// The address names the number, as in ?dial=404, so that a call can be sent to a friend.
+fn linked_errand() -> Errand? {
+  directory.look_up(try number.read(try router.query("dial")), today())
+}
+
+task report_broken_link {
+  asked = router.query("dial") else return
+  if number.read(asked) != some(@phone.number) {
+    toasts.show("That link has no number that can be dialed.", kind: :warning)
+  }
+}
+
 pub fn open(take chosen: Errand) {
+  router.replace("?dial={number.written(chosen.puzzle.number)}")
   @errand = chosen
   start_over()
 }

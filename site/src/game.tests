@@ -1,11 +1,11 @@
 import test_tabs { BrowserTab, css, open_tab, wait }
-import ./helpers { caption, dial, display, layout, stars_won, tally }
+import ./helpers { caption, dial, display, layout, note, stars_won, tally }
 
 with test_tabs
 
 test "a call in par earns three stars, and leads on to the next" {
   tab = open_tab("/")
-  expect tab.texts(css(".note > *"))[..3] == ["Call 1 of 18", "Grandma", "589"]
+  expect note(tab) == ["Call 1 of 18", "Grandma", "589"]
   expect tally(tab) == ["0", "4", "–"]
   dial(tab, "589")
   expect tab.count(css(".answer")) == 0
@@ -15,7 +15,7 @@ test "a call in par earns three stars, and leads on to the next" {
   expect tally(tab) == ["4", "4", "4"]
 
   tab.click("Next call")
-  expect tab.texts(css(".note > *"))[..3] == ["Call 2 of 18", "The diner", "86"]
+  expect note(tab) == ["Call 2 of 18", "The diner", "86"]
   expect tally(tab) == ["0", "5", "–"]
   expect display(tab) == "" and layout(tab) == "1 2 3 4 5 6 7 8 9 Erase 0 Call"
 }

@@ -23,6 +23,9 @@ pub fn tally(tab: BrowserTab) -> List<Text> { tab.texts(css(".progress dd")) }
 
 pub fn caption(tab: BrowserTab) -> List<Text> { tab.texts(css(".caption p")) }
 
+// The note's heading, name and number.
+pub fn note(tab: BrowserTab) -> List<Text> { tab.texts(css(".note > *"))[..3] }
+
 pub fn stars_won(tab: BrowserTab) -> Int { tab.count(css(".answer .earned")) }
 
 // The digits on the display, with the wrong ones in brackets.

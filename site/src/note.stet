@@ -11,6 +11,8 @@ pub view Note() {
     <p class="eyebrow">
       if book.position_of(game.phone.number) is some(position) {
         "Call {position + 1} of {book.errands.size}"
+      } else {
+        "Not in the book"
       }
     </p>
     <h2>{game.errand.name}</h2>

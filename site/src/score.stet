@@ -26,6 +26,11 @@ pub fn Records.new() -> Records { Records {} }
 
 pub fn Records.get(self, dialed: Number) -> Score? { @best.get(number.written(dialed)) }
 
+pub fn Records.star_count(self, dialed: Number) -> Int {
+  best = @get(dialed) else return 0
+  best.stars
+}
+
 // Keeps whichever score has more stars, or else fewer presses.
 pub fn Records.add(edit self, dialed: Number, score: Score) {
   claim @get(dialed) is some(kept) and is_as_good(kept, score)

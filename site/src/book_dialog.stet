@@ -1,0 +1,92 @@
+// The phone book, where the player chooses whom to call.
+import icons { Icon }
+import widgets/dialog
+import ./book { Errand }
+import ./directory
+import ./game
+import ./number
+import ./stars { Stars }
+
+pub view BookDialog(on.close) {
+  var daily = directory.daily_errand(game.today())
+
+  fn choose(errand: Errand) {
+    game.open(errand)
+    on.close()
+  }
+
+  <dialog.Dialog class="book" aria-label="Phone book" on.close={on.close()}>
+    <header>
+      <h2>"Phone book"</h2>
+      <p class="total muted">
+        "{book.stars_earned(game.records)} of {3 * book.errands.size} stars"
+      </p>
+      <button class="ghost icon" aria-label="Close" on.click={on.close()}>
+        <Icon name={icons.x}/>
+      </button>
+    </header>
+    <div class="chapters">
+      for chapter in book.chapters key chapter.title {
+        <section>
+          <h3 class="eyebrow">{chapter.title}</h3>
+          for errand in chapter.errands key errand.name {
+            <Entry errand={errand} on.choose={choose(errand)}/>
+          }
+        </section>
+      }
+      <section class="extra">
+        <h3 class="eyebrow">"Today"</h3>
+        <Entry errand={@daily} on.choose={choose(@daily)}/>
+      </section>
+      <AnyNumber on.found={choose(value)}/>
+    </div>
+  </dialog.Dialog>
+}
+
+view Entry(errand: Errand, on.choose) {
+  digits = errand.puzzle.number
+
+  <button
+    class="plain entry"
+    aria-current={if digits == game.phone.number { "true" }}
+    on.click={on.choose()}
+  >
+    <b>{errand.name}</b>
+    <span class="detail">"{number.written(digits)} · par {errand.puzzle.par()}"</span>
+    <Stars count={game.records.star_count(digits)}/>
+  </button>
+}
+
+view AnyNumber(on.found: Errand) {
+  var typed = ""
+  var problem = ""
+
+  fn look_up() {
+    wanted = number.read(@typed) else {
+      @problem = "A number has {number.fewest_digits} to {number.most_digits} digits."
+      return
+    }
+
+    match directory.look_up(wanted, game.today()) {
+      some(errand) => on.found(errand)
+      none => @problem = "The operator can’t find a way to dial that one."
+    }
+  }
+
+  <form class="extra" on.submit={look_up()}>
+    <label class="eyebrow" for="any-number">"Any other number"</label>
+    <div class="field">
+      <input
+        id="any-number"
+        inputmode="numeric"
+        autocomplete="off"
+        placeholder="Your birthday, say"
+        aria-invalid={not @problem.is_empty()}
+        value={edit @typed}
+        on.input={@problem = ""}
+      />
+      <button>"Dial it"</button>
+    </div>
+    <p class="danger" role="alert">{@problem}</p>
+  </form>
+}
