@@ -1,21 +1,45 @@
 // A puzzle in which the player dials a number on a keypad that won't keep still.
 import icons { Icon }
 import site
+import widgets/shortcuts
 import widgets/toasts
 import widgets/tooltips
 import ./book_dialog { BookDialog }
 import ./caption { Caption }
+import ./commands
+import ./game
 import ./habit_list { HabitList }
+import ./help { HelpDialog }
 import ./note { Note, Progress }
 import ./outlook { Outlook }
+import ./peek
 import ./telephone { Telephone }
 
 const config = site.Config { base: "./" }
 
-var is_book_open = false
+type Overlay = book | help
+
+var overlay: Overlay? = none
+var listener = shortcuts.Listener()
+
+fn hear_key(event: KeyEvent) {
+  // Every press counts against the player, so a key that's held down counts once.
+  if event.repeat { return }
+  request = @listener.press(event, commands.all) else return
+
+  // A resting mouse would otherwise keep the caption from saying what the key did.
+  peek.look_away()
+  match request {
+    :press(key) => game.press(key)
+    :ask_operator => game.ask_operator()
+    :start_over => game.start_over()
+    :open_book => @overlay = :book
+    :open_help => @overlay = :help
+  }
+}
 
 view Page() {
-  <div class="room">
+  <div class="room" on.keydown={hear_key(event)}>
     <Header/>
     <main>
       <Note/>
@@ -24,7 +48,8 @@ view Page() {
       <Outlook/>
       <HabitList/>
     </main>
-    if @is_book_open { <BookDialog on.close={@is_book_open = false}/> }
+    if @overlay is some(:book) { <BookDialog on.close={@overlay = none}/> }
+    if @overlay is some(:help) { <HelpDialog on.close={@overlay = none}/> }
     <toasts.ToastList/>
     <tooltips.Tooltips/>
   </div>
@@ -34,8 +59,11 @@ view Header() {
   <header>
     <h1>"The " <em>"Restless"</em> " Telephone"</h1>
     <nav>
-      <button aria-label="Phone book" on.click={@is_book_open = true}>
+      <button aria-label="Phone book" on.click={@overlay = :book}>
         <Icon name={icons.book_user}/><span class="wide-only">"Phone book"</span>
+      </button>
+      <button aria-label="How to play" on.click={@overlay = :help}>
+        <Icon name={icons.circle_question_mark}/><span class="wide-only">"How to play"</span>
       </button>
     </nav>
   </header>

@@ -27,7 +27,7 @@ pub var last_press: Press? = none
 pub var advice: Advice? = none
 
 pub live par = @errand.puzzle.par()
-pub live can_ask = not @phone.is_connected and @dialer != :operator
+pub live is_players_turn = not @phone.is_connected and @dialer != :operator
 pub live best = @records.get(@phone.number)
 pub live next_errand = book.next_errand(@records, after: book.position_of(@phone.number))
 
@@ -69,9 +69,8 @@ fn reset(dialer: Dialer) {
   @advice = none
 }
 
-// The player keeps their hands off while the operator dials.
 pub fn press(key: Key) {
-  if @dialer != :operator { make_press(key) }
+  if @is_players_turn { make_press(key) }
 }
 
 fn make_press(key: Key) {
@@ -82,7 +81,7 @@ fn make_press(key: Key) {
 }
 
 pub fn ask_operator() {
-  if not @can_ask { return }
+  if not @is_players_turn { return }
   @advice = solver.advise(@phone)
   if @advice is some(:press(_, _)) { @dialer = :player_with_help }
 }

@@ -41,7 +41,7 @@ pub view Progress() {
       >
         <Icon name={icons.rotate_ccw}/>"Start over"
       </button>
-      <button disabled={not game.can_ask} on.click={game.ask_operator()}>
+      <button disabled={not game.is_players_turn} on.click={game.ask_operator()}>
         <Icon name={icons.headset}/>"Ask the operator"
       </button>
     </div>
