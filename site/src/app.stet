@@ -13,6 +13,7 @@ import ./help { HelpDialog }
 import ./note { Note, Progress }
 import ./outlook { Outlook }
 import ./peek
+import ./sound
 import ./telephone { Telephone }
 
 const config = site.Config { base: "./" }
@@ -56,6 +57,8 @@ view Page() {
 }
 
 view Header() {
+  live sound_label = if sound.is_muted { "Turn the sound on" } else { "Turn the sound off" }
+
   <header>
     <h1>"The " <em>"Restless"</em> " Telephone"</h1>
     <nav>
@@ -64,6 +67,14 @@ view Header() {
       </button>
       <button aria-label="How to play" on.click={@overlay = :help}>
         <Icon name={icons.circle_question_mark}/><span class="wide-only">"How to play"</span>
+      </button>
+      <button
+        class="icon"
+        aria-label={@sound_label}
+        data-tip={@sound_label}
+        on.click={sound.toggle()}
+      >
+        <Icon name={if sound.is_muted { icons.volume_x } else { icons.volume_2 }}/>
       </button>
     </nav>
   </header>

@@ -90,3 +90,11 @@ test "typing in a dialog doesn't dial" {
   tab.click("Close")
   expect tally(tab)[0] == "0"
 }
+
+test "the sound stays off after a reload" {
+  tab = open_tab("/")
+  tab.click("Turn the sound off")
+  tab.reload()
+  tab.click("Turn the sound on")
+  expect tab.is_visible("Turn the sound off")
+}

@@ -11,6 +11,7 @@ import ./number
 import ./phone { Outcome, Phone }
 import ./score { Records, Score }
 import ./solver { Advice }
+import ./sound
 
 const demonstration_pace = 1200ms
 
@@ -76,6 +77,7 @@ pub fn press(key: Key) {
 fn make_press(key: Key) {
   outcome = @phone.press(key)
   @last_press = Press { key, outcome }
+  sound.play(key, outcome)
   if outcome != :refused { @advice = none }
   if outcome == :connected { save_score() }
 }
