@@ -8,9 +8,9 @@ import ./book { Errand }
 import ./directory
 import ./keypad { Key }
 import ./number
+import ./operator { Advice }
 import ./phone { Outcome, Phone }
 import ./score { Records, Score }
-import ./solver { Advice }
 import ./sound
 
 const demonstration_pace = 1200ms
@@ -84,7 +84,7 @@ fn make_press(key: Key) {
 
 pub fn ask_operator() {
   if not @is_players_turn { return }
-  @advice = solver.advise(@phone)
+  @advice = operator.advise(@errand.puzzle, @phone)
   if @advice is some(:press(_, _)) { @dialer = :player_with_help }
 }
 

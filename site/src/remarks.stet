@@ -2,8 +2,8 @@
 import ./habit { habit_of }
 import ./keypad { Key }
 import ./number
+import ./operator { Advice }
 import ./phone { Outcome, Phone }
-import ./solver { Advice }
 
 // `phone` is as the press left it.
 pub fn about_press(key: Key, outcome: Outcome, phone: Phone) -> Text {
@@ -50,6 +50,6 @@ pub fn about_advice(advice: Advice) -> Text {
   match advice {
     :press(key, remaining) =>
       "Press {key.label()}. You’re {remaining.with_noun("press", "presses")} from an answer."
-    :start_over => "I can’t find a way from here. Do start over."
+    :start_over => "What a tangle! You’d do best to start over."
   }
 }

@@ -9,14 +9,6 @@ const default_budget = 200_000
 // each takes one press of Erase whatever it is.
 type Position { keypad: Keypad, finger: Spot, right_count: Int, wrong_count: Int }
 
-// `remaining` counts this press too.
-pub type Advice = press(key: Key, remaining: Int) | start_over
-
-pub fn advise(phone: Phone) -> Advice {
-  route = shortest_route(phone) else return :start_over
-  :press(route.first() else return :start_over, route.size)
-}
-
 // Returns the presses that finish the call from here, or none if the search gave up.
 pub fn shortest_route(start: Phone, budget: Int = default_budget) -> List<Key>? {
   var seen = Set<Position>()

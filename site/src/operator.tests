@@ -1,0 +1,22 @@
+import ./book
+import ./phone { dialing }
+
+test "following the operator finishes in the presses that were promised" {
+  (position, first) = (each(0..book.errands.size), each(0, 4, 8))
+  goal = book.errands[position].puzzle
+  var phone = Phone(goal.number)
+  _ = phone.press(phone.keypad.keys[first])
+  :press(_, promised) = advise(goal, phone) else panic("no advice")
+  for left in reverse 1..=promised {
+    :press(key, remaining) = advise(goal, phone) else panic("no advice")
+    expect remaining == left and phone.press(key) != :refused
+  }
+
+  expect phone.is_connected
+}
+
+test "a tangle that would take too long to search gets the advice to start over" {
+  goal = Puzzle.of([8, 6, 7, 5, 3, 0, 9]) else panic("no route")
+  expect advise(goal, dialing("8675309", "76554616849173")) == :start_over
+  expect advise(goal, dialing("8675309")) == :press(:digit(8), 14)
+}
