@@ -9,6 +9,9 @@
   --wall: light-dark(#f3e6cc, #1b2a2e);
   --wall-stripe: light-dark(#efdfc0, #1e2f34);
   --paper: light-dark(#fffaf0, #27393f);
+  --secondary: light-dark(#f3e9d6, #3b5158);
+  --accent: light-dark(#ecdfc4, #465e66);
+  --border: light-dark(#e4d8c0, #40565d);
   --ink: #2b2023;
   --enamel: #d9503a;
   --enamel-dark: #8f2a1d;
@@ -27,7 +30,7 @@ body {
 }
 
 .room {
-  max-width: 76rem;
+  max-width: 84rem;
   min-height: 100dvh;
   margin-inline: auto;
   padding: 0 1.5rem 1rem;
@@ -41,7 +44,7 @@ body {
   height: 4.25rem;
 }
 
-h1 { margin: 0; font-size: clamp(1.15rem, 4.6vw, 1.9rem); white-space: nowrap }
+h1 { margin: 0; font-size: clamp(1rem, 5.2vw, 1.9rem); white-space: nowrap }
 h1 em { display: inline-block; rotate: -4deg; color: var(--primary-text) }
 
 nav { display: flex; gap: 0.4rem }
@@ -49,8 +52,8 @@ nav button { background-color: var(--paper); box-shadow: 0 1px 2px #0003 }
 nav button:hover { color: var(--primary-text) }
 
 dialog { background: var(--paper) }
-dialog header { display: flex; align-items: baseline; justify-content: space-between; gap: 0.8rem; margin-bottom: 1rem }
-dialog h2 { margin: 0; font: 700 1.6rem var(--font-heading) }
+dialog header { display: flex; flex-wrap: nowrap; align-items: center; justify-content: space-between; gap: 0.8rem; margin-bottom: 1rem }
+dialog h2 { margin: 0; font: 700 clamp(1.25rem, 5vw, 1.6rem) var(--font-heading) }
 
 .sheet {
   padding: 1rem 1.15rem;
@@ -79,8 +82,8 @@ nav button { background-color: var(--paper); box-shadow: 0 1px 2px #0003 }
 nav button:hover { color: var(--primary-text) }
 
 dialog { background: var(--paper) }
-dialog header { display: flex; align-items: baseline; justify-content: space-between; gap: 0.8rem; margin-bottom: 1rem }
-dialog h2 { margin: 0; font: 700 1.6rem var(--font-heading) }
+dialog header { display: flex; flex-wrap: nowrap; align-items: center; justify-content: space-between; gap: 0.8rem; margin-bottom: 1rem }
+dialog h2 { margin: 0; font: 700 clamp(1.25rem, 5vw, 1.6rem) var(--font-heading) }
 
 .sheet { padding: 0.7rem 0.9rem }
   main { gap: 0.6rem }
@@ -90,7 +93,7 @@ dialog h2 { margin: 0; font: 700 1.6rem var(--font-heading) }
 
 @media (width >= 46rem) {
   main { grid-template-columns: minmax(0, 21rem) auto; grid-template-rows: auto auto 1fr; justify-content: center }
-  .stage { grid-area: 1 / 2 / 4; width: clamp(20rem, (100dvh - 9.5rem) * 420 / 620, min(32rem, 42vw)) }
+  .stage { grid-area: 1 / 2 / 4; width: clamp(20rem, (100dvh - 9.5rem) * 420 / 620, min(35rem, 42vw)) }
   .habits { grid-column: 1 / -1 }
 }
 

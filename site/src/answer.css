@@ -5,7 +5,7 @@
   flex-direction: column;
   align-items: center;
   justify-content: safe center;
-  gap: 2.2cqw;
+  gap: max(0.4rem, 6cqw - 0.75rem);
   padding: 3cqw 4cqw;
   overflow-y: auto;
   border-radius: 6cqw;

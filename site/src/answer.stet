@@ -17,30 +17,34 @@ pub view Answer() {
     } else {
       <p>"The operator took {game.par} presses."</p>
     }
-    if game.next_errand is some(next) {
-      <button class="primary" autofocus on.click={game.open(next)}>
-        "Next call"<Icon name={icons.arrow_right}/>
-      </button>
-    } else {
-      <p class="finished">"You’ve called everyone in the book!"</p>
-    }
+    <div class="row">
+      if game.next_errand is some(next) {
+        <button class="primary" autofocus on.click={game.open(next)}>
+          "Next call"<Icon name={icons.arrow_right}/>
+        </button>
+      } else {
+        <p class="finished">"You’ve called everyone in the book!"</p>
+      }
+      if game.final_score is some(earned) { <ChallengeButton earned={earned}/> }
+    </div>
     <div class="row">
       <button class="small" autofocus={game.next_errand is none} on.click={game.start_over()}>
         "Dial again"
       </button>
       <button class="small" on.click={game.demonstrate()}>"Watch it in par"</button>
-      if game.final_score is some(earned) {
-        <button
-          class="small icon"
-          aria-label="Copy a challenge for a friend"
-          data-tip="Challenge a friend"
-          on.click={copy_challenge(earned)}
-        >
-          <Icon name={icons.share_2}/>
-        </button>
-      }
     </div>
   </section>
+}
+
+view ChallengeButton(earned: Score) {
+  <button
+    class="icon"
+    aria-label="Copy a challenge for a friend"
+    data-tip="Challenge a friend"
+    on.click={copy_challenge(earned)}
+  >
+    <Icon name={icons.share_2}/>
+  </button>
 }
 
 fn verdict(presses: Int) -> Text {

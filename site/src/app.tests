@@ -10,6 +10,8 @@ test "a digit shows on the display, and its habit moves the buttons and the caps
   expect display(tab) == "5"
   expect layout(tab) == "4 1 2 7 5 3 Erase 8 6 0 Call 9"
   expect tab.attribute(css(".cap[data-key=Erase]"), "style") == "translate: 50px 215px;"
+  dial(tab, "6")
+  expect tab.attribute(css(".keys .finger"), "style") == "translate: 250px 215px;"
 }
 
 test "the keys that are lit are the ones around the finger" {
@@ -97,4 +99,25 @@ test "the sound stays off after a reload" {
   tab.reload()
   tab.click("Turn the sound on")
   expect tab.is_visible("Turn the sound off")
+}
+
+test "the page fits a phone, a tablet and a laptop" {
+  tab = open_tab("/?dial=8675309")
+  for (width, height) in [(320, 640), (390, 750), (740, 900), (1090, 700), (1366, 680)] {
+    tab.resize(width, height)
+    expect not tab.overflows_horizontally(css("html"))
+  }
+}
+
+test "the keyboard still dials after the focused button has been disabled" {
+  tab = open_tab("/")
+  dial(tab, "1")
+  tab.click("Start over")
+  tab.press("5")
+  expect display(tab) == "5"
+}
+
+test "no run of clicks breaks the page" {
+  set_time_limit(4m)
+  open_tab("/").run_random_steps(150)
 }

@@ -7,19 +7,21 @@ const clearance = 27.0
 const head_length = 13.0
 
 pub view Arrows(before: Keypad, after: Keypad) {
+  steps = keypad.moves(before, after)
+
   <g class="arrows">
-    for step in keypad.moves(before, after) key step.from {
-      path = arrow_path(step.from, step.to)
-      <path class="outline" d={path}/>
-      <path class="arrow" data-move="{step.from} to {step.to}" d={path}/>
+    <path class="outline" d={steps.map(step => arrow_path(step.from, step.to)).join(" ")}/>
+    for step in steps key step.from {
+      <path class="arrow" data-move="{step.from} to {step.to}" d={arrow_path(step.from, step.to)}/>
     }
   </g>
 }
 
-// An arrow bows to its left, so that the two arrows of a swap don't lie on each other.
+// A long arrow bows out, to pass the keys between its ends. It bows to the same side whichever way
+// it points, so a swap looks like one arrow with two heads.
 fn arrow_path(from: Spot, to: Spot) -> Text {
   (source, target) = (center_of(from), center_of(to))
-  bow = if keypad.reaches(from, to) { 0.1 } else { 0.26 }
+  bow = if keypad.reaches(from, to) { 0.0 } else if from < to { 0.26 } else { -0.26 }
   bend = Point {
     x: (source.x + target.x) / 2.0 + (target.y - source.y) * bow,
     y: (source.y + target.y) / 2.0 - (target.x - source.x) * bow,
@@ -33,4 +35,4 @@ fn arrow_path(from: Spot, to: Spot) -> Text {
 }
 
 // From the middle of the top left key toward the middle of the key below it.
-expect arrow_path(0, 3).starts_with("M55.3,69.5 Q58.6,86.0 55.3,102.5 ")
+expect arrow_path(0, 3).starts_with("M50.0,70.0 Q50.0,86.0 50.0,102.0 ")

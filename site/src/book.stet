@@ -1,4 +1,4 @@
-// The phone book: the calls that teach the game, from the easiest to the hardest.
+// The phone book: the calls that teach the game, roughly from the easiest to the hardest.
 import ./number { Number }
 import ./puzzle { Puzzle }
 import ./score { Records }

@@ -1,8 +1,8 @@
 .book { width: min(56rem, 100vw - 1.5rem); max-width: none }
-.total { margin: 0 auto 0 0 }
+header .total { margin: 0; white-space: nowrap }
 
 .chapters { display: grid; grid-template-columns: repeat(auto-fit, minmax(min(14rem, 100%), 1fr)); gap: 1.2rem 1.5rem }
-h3 { margin-bottom: 0.3rem }
+.chapters h3 { margin: 0 0.6rem 0.3rem }
 
 .entry {
   display: grid;
@@ -17,7 +17,7 @@ h3 { margin-bottom: 0.3rem }
 }
 
 .entry:hover { background: #8882 }
-.entry[aria-current] { background: #ffc83d40 }
+.entry[aria-current] { background: light-dark(#ffc83d40, #ffc83d1a) }
 .entry b { font: 700 1.05rem / 1.25 var(--font-heading) }
 .entry :global(.stars) { grid-area: 1 / 2 / 3; font-size: 1rem }
 .detail { color: var(--muted-foreground); font-size: 0.85rem }

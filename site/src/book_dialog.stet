@@ -34,7 +34,7 @@ pub view BookDialog(on.close) {
           }
         </section>
       }
-      <section class="extra">
+      <section>
         <h3 class="eyebrow">"Today"</h3>
         <Entry errand={@daily} on.choose={choose(@daily)}/>
       </section>
@@ -73,14 +73,14 @@ view AnyNumber(on.found: Errand) {
     }
   }
 
-  <form class="extra" on.submit={look_up()}>
+  <form on.submit={look_up()}>
     <label class="eyebrow" for="any-number">"Any other number"</label>
     <div class="field">
       <input
         id="any-number"
         inputmode="numeric"
         autocomplete="off"
-        placeholder="Your birthday, say"
+        placeholder="{number.fewest_digits} to {number.most_digits} digits"
         aria-invalid={not @problem.is_empty()}
         value={edit @typed}
         on.input={@problem = ""}

@@ -1,5 +1,5 @@
 import test_tabs { BrowserTab, css, open_tab, wait }
-import ./helpers { caption, dial, display, layout, note, stars_won, tally }
+import ./helpers { button_for, caption, dial, display, layout, note, stars_won, tally }
 
 with test_tabs
 
@@ -118,4 +118,31 @@ test "starting over takes the telephone back from the operator" {
   expect display(tab) == ""
   dial(tab, "5")
   expect display(tab) == "5"
+}
+
+test "the whole book can be played through in par" {
+  set_time_limit(4m)
+  tab = open_tab("/")
+  tab.set_frame_rate(4)
+  for errand in book.errands {
+    expect note(tab)[1] == errand.name
+    for key in errand.puzzle.route { tab.click(button_for(key.label())) }
+    wait(1s)
+    expect stars_won(tab) == 3 and tab.is_visible("“{errand.greeting}”")
+    if errand.name != "Jenny" { tab.click("Next call") }
+  }
+
+  expect tab.is_visible("You’ve called everyone in the book!")
+  tab.click("Phone book")
+  expect tab.texts(css(".total")) == ["54 of 54 stars"]
+}
+
+test "two tabs that dial at the same time keep both records" {
+  (first, second) = (open_tab("/?dial=589"), open_tab("/?dial=86"))
+  dial(first, "58")
+  dial(second, "860<")
+  dial(first, "9C")
+  dial(second, "C")
+  first.click("Phone book")
+  expect first.texts(css(".total")) == ["6 of 54 stars"]
 }

@@ -11,7 +11,7 @@ pub table Habit | nickname: Str    | description: Str {
   row_left      | "The Contrarian" | "rotates its row to the left"
   leap          | "The Flea"       | "leaps to the opposite spot"
   column_up     | "The Balloon"    | "rotates its column upward"
-  mirror        | "The Mirror"     | "swaps the left and right columns"
+  mirror        | "The Mirror"     | "swaps the outer columns"
 }
 
 pub table habit_of(digit: Digit) -> Habit {

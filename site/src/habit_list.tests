@@ -21,7 +21,7 @@ test "each digit is listed beside its own habit" {
     "rotates its row to the left",
     "leaps to the opposite spot",
     "rotates its column upward",
-    "swaps the left and right columns",
+    "swaps the outer columns",
     "trades places with Erase",
   ]
 }

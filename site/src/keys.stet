@@ -15,7 +15,7 @@ pub view Keys() {
   <div class="keys">
     <svg viewBox="0 0 300 344" aria-hidden="true">
       for i, key in all_keys key i { <Cap of={key}/> }
-      <Finger spot={game.phone.finger}/>
+      if not game.phone.is_connected { <Finger spot={game.phone.finger}/> }
       if game.advice is some(:press(key, _)) { <Badge on_key={key}/> }
       if peek.outlook is some(next) {
         <Arrows key={next.finger} before={game.phone.keypad} after={next.keypad}/>

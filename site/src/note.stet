@@ -4,6 +4,7 @@ import ./book
 import ./game
 import ./key_art { KeyIcon, tint_of }
 import ./number
+import ./peek
 import ./stars { Stars }
 
 pub view Note() {
@@ -41,7 +42,13 @@ pub view Progress() {
       >
         <Icon name={icons.rotate_ccw}/>"Start over"
       </button>
-      <button disabled={not game.is_players_turn} on.click={game.ask_operator()}>
+      <button
+        disabled={not game.is_players_turn}
+        on.click={
+          peek.look_away()
+          game.ask_operator()
+        }
+      >
         <Icon name={icons.headset}/>"Ask the operator"
       </button>
     </div>

@@ -39,7 +39,7 @@ test "no sequence beats the solver's" {
   expect not can_finish_within(phone, route.size - 1)
 }
 
-test "a call can be rescued from any mess" (number: Number, presses: List<Key>) {
+test "a call can be finished after other presses" (number: Number, presses: List<Key>) {
   phone = wander(number, presses)
   route = shortest_route(phone) else panic("no route")
   expect finishes(phone, route)
