@@ -1,45 +1,65 @@
 // The phone book: the calls that teach the game, roughly from the easiest to the hardest.
+import ./keypad { Key }
 import ./number { Number }
+import ./phone { Phone }
 import ./puzzle { Puzzle }
 import ./score { Records }
+import ./solver
 
 pub data Errand { name: Text, reason: Text, greeting: Text, puzzle: Puzzle }
 pub data Chapter { title: Text, errands: List<Errand> }
 
-// This is worked out as the page is built, so a number that has no route would stop the build.
-pub const chapters: List<Chapter> = [
-  Chapter { title: "Around the corner", errands: around_the_corner() },
-  Chapter { title: "Across town", errands: across_town() },
-  Chapter { title: "Long distance", errands: long_distance() },
+// The routes are found as the page is built, so a number that has none would stop the build. The
+// page only has to play each one through, which makes it a Puzzle.
+data Listing { name: Text, reason: Text, greeting: Text, number: Number, route: List<Key> }
+
+const listings: List<(Text, List<Listing>)> = [
+  ("Around the corner", around_the_corner()),
+  ("Across town", across_town()),
+  ("Long distance", long_distance()),
 ]
 
-pub const errands: List<Errand> = chapters.flat_map(chapter => chapter.errands)
+const numbers: List<Number> = listings.flat_map(((_, listed)) => listed.map(it => it.number))
+pub const size = numbers.size
 
-pub fn position_of(number: Number) -> Int? {
-  errands.find_where(errand => errand.puzzle.number == number)
+pub fn chapters() -> List<Chapter> {
+  listings.map(((title, listed)) => Chapter { title, errands: listed.map(errand_for) })
 }
+
+pub fn errands() -> List<Errand> { chapters().flat_map(chapter => chapter.errands) }
+
+fn errand_for(listing: Listing) -> Errand {
+  Listing { name, reason, greeting, number: digits, route } = listing
+  Errand {
+    name,
+    reason,
+    greeting,
+    puzzle: Puzzle.checked(digits, route) else panic("{name}'s route doesn't connect"),
+  }
+}
+
+pub fn position_of(wanted: Number) -> Int? { numbers.find(wanted) }
 
 // The first call that hasn't been made yet, looking on from this position and then from the start.
 pub fn next_errand(records: Records, after: Int? = none) -> Errand? {
   start = after.map(position => position + 1) else 0
-  for step in 0..errands.size {
-    errand = errands[(start + step) % errands.size]
-    if records.get(errand.puzzle.number) is none { return errand }
+  for step in 0..size {
+    position = (start + step) % size
+    if records.get(numbers[position]) is none { return errands()[position] }
   }
 
   none
 }
 
-pub fn stars_earned(records: Records) -> Int {
-  errands.sum(errand => records.star_count(errand.puzzle.number))
-}
+pub fn stars_earned(records: Records) -> Int { numbers.sum(listed => records.star_count(listed)) }
 
-fn entry(digits: Str, name: Str, reason: Str, greeting: Str) -> Errand {
+fn entry(digits: Str, name: Str, reason: Str, greeting: Str) -> Listing {
   wanted = number.read(digits) else panic("{digits} isn't a number")
-  Errand { name, reason, greeting, puzzle: Puzzle.of(wanted) else panic("{digits} has no route") }
+  route = solver.shortest_route(Phone(wanted)) else panic("{digits} has no route")
+  Listing { name, reason, greeting, number: wanted, route }
 }
 
-fn around_the_corner() -> List<Errand> {
+fn around_the_corner() -> List<Listing> {
   [
     entry(
       "589",
@@ -80,7 +100,7 @@ fn around_the_corner() -> List<Errand> {
   ]
 }
 
-fn across_town() -> List<Errand> {
+fn across_town() -> List<Listing> {
   [
     entry(
       "1876",
@@ -116,7 +136,7 @@ fn across_town() -> List<Errand> {
   ]
 }
 
-fn long_distance() -> List<Errand> {
+fn long_distance() -> List<Listing> {
   [
     entry(
       "24601",

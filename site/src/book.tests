@@ -1,24 +1,24 @@
 // These were worked out by a separate search, which shares no code with the solver.
 test "each call's par" {
-  expect errands.map(errand => errand.puzzle.par())
+  expect errands().map(errand => errand.puzzle.par())
     == [4, 5, 5, 6, 6, 8, 7, 8, 8, 9, 10, 10, 10, 10, 11, 12, 14, 14]
 }
 
 test "no number is listed twice" {
-  for i, errand in errands { expect position_of(errand.puzzle.number) == some(i) }
+  for i, errand in errands() { expect position_of(errand.puzzle.number) == some(i) }
 }
 
 test "only the first call can be made in par without erasing" {
-  for i, errand in errands { expect errand.puzzle.route.has(:erase) == (i > 0) }
+  for i, errand in errands() { expect errand.puzzle.route.has(:erase) == (i > 0) }
 }
 
 test "the next call skips those that are done, and comes back for those that were missed" {
   var records = Records()
-  for i, errand in errands {
+  for i, errand in errands() {
     if i is not 1 | 4 { records.add(errand.puzzle.number, score.rate(30, 9, false)) }
   }
 
-  expect next_errand(records) == some(errands[1])
-  expect next_errand(records, after: 1) == some(errands[4])
-  expect next_errand(records, after: 17) == some(errands[1])
+  expect next_errand(records) == some(errands()[1])
+  expect next_errand(records, after: 1) == some(errands()[4])
+  expect next_errand(records, after: 17) == some(errands()[1])
 }

@@ -18,15 +18,13 @@ pub view BookDialog(on.close) {
   <dialog.Dialog class="book" aria-label="Phone book" on.close={on.close()}>
     <header>
       <h2>"Phone book"</h2>
-      <p class="total muted">
-        "{book.stars_earned(game.records)} of {3 * book.errands.size} stars"
-      </p>
+      <p class="total muted">"{book.stars_earned(game.records)} of {3 * book.size} stars"</p>
       <button class="ghost icon" aria-label="Close" on.click={on.close()}>
         <Icon name={icons.x}/>
       </button>
     </header>
     <div class="chapters">
-      for chapter in book.chapters key chapter.title {
+      for chapter in book.chapters() key chapter.title {
         <section>
           <h3 class="eyebrow">{chapter.title}</h3>
           for errand in chapter.errands key errand.name {

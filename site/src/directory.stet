@@ -25,7 +25,7 @@ const greetings: List<Text> = [
 pub fn daily_errand(date: time.Date) -> Errand {
   var rng = random.new(date.year * 10_000 + date.month * 100 + date.day)
   loop {
-    digits: List<Digit> = List.filled_by(daily_digits, _ => rng.below(10))
+    digits: Number = List.filled_by(daily_digits, _ => rng.below(10))
     found = Puzzle.of(digits) else continue
     if found.par() < least_daily_par or book.position_of(digits) is not none { continue }
     return Errand {
@@ -39,7 +39,7 @@ pub fn daily_errand(date: time.Date) -> Errand {
 
 // Returns none if no way to dial the number was found.
 pub fn look_up(wanted: Number, today: time.Date) -> Errand? {
-  if book.position_of(wanted) is some(position) { return book.errands[position] }
+  if book.position_of(wanted) is some(position) { return book.errands()[position] }
   daily = daily_errand(today)
   if daily.puzzle.number == wanted { return daily }
   Errand {

@@ -21,7 +21,7 @@ pub data Press { key: Key, outcome: Outcome }
 live saved = storage.slot("restless-telephone.records", Records())
 pub live records = @saved.value
 
-pub var errand = linked_errand() else book.next_errand(@records) else book.errands[0]
+pub var errand = linked_errand() else book.next_errand(@records) else book.errands()[0]
 pub var phone = Phone(@errand.puzzle.number)
 pub var dialer = Dialer.player
 pub var last_press: Press? = none

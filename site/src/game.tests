@@ -124,7 +124,7 @@ test "the whole book can be played through in par" {
   set_time_limit(4m)
   tab = open_tab("/")
   tab.set_frame_rate(4)
-  for errand in book.errands {
+  for errand in book.errands() {
     expect note(tab)[1] == errand.name
     for key in errand.puzzle.route { tab.click(button_for(key.label())) }
     wait(1s)

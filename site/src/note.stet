@@ -11,7 +11,7 @@ pub view Note() {
   <section class="note sheet" aria-label="Your call">
     <p class="eyebrow">
       if book.position_of(game.phone.number) is some(position) {
-        "Call {position + 1} of {book.errands.size}"
+        "Call {position + 1} of {book.size}"
       } else {
         "Not in the book"
       }

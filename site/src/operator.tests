@@ -2,8 +2,8 @@ import ./book
 import ./phone { dialing }
 
 test "following the operator finishes in the presses that were promised" {
-  (position, first) = (each(0..book.errands.size), each(0, 4, 8))
-  goal = book.errands[position].puzzle
+  (position, first) = (each(0..book.size), each(0, 4, 8))
+  goal = book.errands()[position].puzzle
   var phone = Phone(goal.number)
   _ = phone.press(phone.keypad.keys[first])
   :press(_, promised) = advise(goal, phone) else panic("no advice")

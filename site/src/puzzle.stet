@@ -12,7 +12,12 @@ pub type Puzzle { pub readonly number: Number, pub readonly route: List<Key> }
 pub fn Puzzle.of(number: Number) -> Puzzle? {
   claim if result is some(puzzle) { puzzle.number == number }
 
-  route = try solver.shortest_route(Phone(number))
+  Puzzle.checked(number, try solver.shortest_route(Phone(number)))
+}
+
+pub fn Puzzle.checked(number: Number, route: [Key]) -> Puzzle? {
+  claim if result is some(puzzle) { puzzle.number == number }
+
   if not connects(number, route) { return none }
   Puzzle { number, route }
 }

@@ -6,6 +6,7 @@ test "a route counts only if every press is allowed and the last one connects" {
   expect not connects([8, 0], keys("<80C"))
   expect not connects([8, 0], keys("80CC"))
   expect not connects([8, 1], keys("80C"))
+  expect Puzzle.checked([8, 1], keys("80C")) is none
 }
 
 test "every number of three digits has a route" {
