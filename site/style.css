@@ -9,8 +9,8 @@
   --wall: light-dark(#f3e6cc, #1b2a2e);
   --wall-stripe: light-dark(#efdfc0, #1e2f34);
   --paper: light-dark(#fffaf0, #27393f);
-  --secondary: light-dark(#f3e9d6, #3b5158);
-  --accent: light-dark(#ecdfc4, #465e66);
+  --secondary: light-dark(#f6eedd, #1b2a2e);
+  --accent: light-dark(#f3e9d6, #142023);
   --border: light-dark(#e4d8c0, #40565d);
   --ink: #2b2023;
   --enamel: #d9503a;
