@@ -31,6 +31,10 @@ test "a diagram follows its digit around the keypad" {
   expect shaded_spots(tab, 1) == [0, 1, 2] and shaded_spots(tab, 10) == [9, 10]
   dial(tab, "4")
   expect shaded_spots(tab, 1) == [3, 4, 5] and shaded_spots(tab, 10) == [0, 10]
+
+  // The 1 is now at the left of the second row.
+  dot = css(".habits li:nth-child(1) circle")
+  expect tab.attribute(dot, "cx") == "50" and tab.attribute(dot, "cy") == "129"
 }
 
 test "pointing at any digit picks out its row, even if it's out of reach" {

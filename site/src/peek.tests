@@ -31,6 +31,7 @@ test "pointing at a key shows what it would do, without pressing it" {
   expect miniature(tab) == "Erase 2 3 1 5 6 4 8 9 7 0 Call"
   expect tab.texts(css(".miniature > :not(.far)")) == ["", "2", "1", "5", "4", "8"]
   expect tab.texts(css(".miniature .finger")) == ["1"]
+  expect tab.attribute(css(".miniature .wanted"), "data-key") == "Erase"
   expect caption(tab) == ["4 rotates its column downward.", "Then Erase would be in reach."]
   expect display(tab) == "" and tally(tab)[0] == "0"
 
