@@ -34,6 +34,8 @@ pub fn Habit.perform(self, edit pad: Keypad, pressed: Spot) {
     pad.keys[destination(self, pressed, (old pad).spot_of(:erase), from)] == (old pad).keys[from]
   }
 
+  claim never panics
+
   left = row_of(pressed) * 3
   top = column_of(pressed)
   match self {

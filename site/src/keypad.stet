@@ -32,6 +32,9 @@ pub type Keypad { pub readonly keys: [Key; spot_count] }
 
 // The layout of an ordinary telephone, with Erase and Call on either side of the 0.
 pub fn Keypad.new() -> Keypad {
+  claim every digit in 1..=9 { result.keys[digit - 1] == :digit(digit) }
+  claim result.keys[9] == :erase and result.keys[10] == :digit(0) and result.keys[11] == :call
+
   Keypad {
     keys: [
       :digit(1), :digit(2), :digit(3),

@@ -2,6 +2,7 @@
 import ./habit { destination, habit_of }
 import ./keypad { Digit, Key, Keypad, Spot, reaches, spot_count }
 import ./number { Number }
+import ./rules { State, is_within_a_step, played }
 
 // The finger starts on the 5.
 const starting_spot = 4
@@ -19,10 +20,26 @@ pub type Phone {
 }
   // Nobody is ever put through to the wrong number.
   claim if @is_connected { @display == @number }
+  // Every telephone is just what its presses have made of a new one, so nothing goes uncounted.
+  claim played(@number, @presses) == some(@state())
 
-pub fn Phone.new(take number: Number) -> Phone { Phone { number } }
+pub spec fn Phone.state(self) -> State {
+  State { keypad: @keypad, finger: @finger, display: @display, is_connected: @is_connected }
+}
+
+pub fn Phone.new(take number: Number) -> Phone {
+  claim result.number == number and result.presses == []
+
+  // A call begins with the ordinary layout, the finger on the 5 and an empty display.
+  claim result.keypad == Keypad() and result.keypad.keys[result.finger] == :digit(5)
+  claim result.display == [] and not result.is_connected
+
+  Phone { number }
+}
 
 pub fn Phone.can_press(self, key: Key) -> Bool {
+  claim result == @state().allows(key)
+
   not @is_connected and reaches(@finger, @keypad.spot_of(key))
 }
 
@@ -70,13 +87,11 @@ pub fn Phone.press(edit self, key: Key) -> Outcome {
   }
 }
 
-// The reach, said without the code's own `reaches`.
-spec fn is_within_a_step(from: Int, to: Int) -> Bool {
-  -1 <= from / 3 - to / 3 <= 1 and -1 <= from % 3 - to % 3 <= 1
-}
-
 // The telephone as this press would leave it.
 pub fn Phone.after(self, key: Key) -> Phone {
+  claim result.number == @number
+  claim if @can_press(key) { result.presses == @presses + [key] } else { result == self }
+
   var next = copy self
   _ = next.press(key)
   next

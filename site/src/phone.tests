@@ -19,6 +19,12 @@ pub fn dialing(text: Str, presses: Str = "") -> Phone {
   phone
 }
 
+test "a call begins with the ordinary layout, the finger on the 5 and an empty display" {
+  phone = dialing("007")
+  expect picture(phone.keypad) == "123 456 789 <0C" and phone.keypad.keys[phone.finger] == :digit(5)
+  expect phone.display == [] and phone.presses == [] and not phone.is_connected
+}
+
 test "the finger stays at the spot that it pressed, while the key moves on" {
   phone = dialing("12", "1")
   expect picture(phone.keypad) == "312 456 789 <0C"

@@ -2,11 +2,12 @@
 import ./keypad { Key }
 import ./number { Number }
 import ./phone { Phone }
+import ./rules { dials }
 import ./solver
 
 pub type Puzzle { pub readonly number: Number, pub readonly route: List<Key> }
-  // Every number comes with a dialing sequence that has been played through the rules.
-  claim connects(@number, @route)
+  // Every number comes with a sequence that dials it.
+  claim dials(@number, @route)
 
 // The solver only proposes a route, and `connects` decides.
 pub fn Puzzle.of(number: Number) -> Puzzle? {
@@ -27,9 +28,16 @@ pub fn Puzzle.par(self) -> Int { @route.size }
 
 // Whether a new telephone accepts each of these presses, and ends up connected.
 fn connects(number: Number, route: [Key]) -> Bool {
+  claim result == dials(number, route)
+
   var phone = Phone(number)
-  for key in route {
-    if phone.press(key) == :refused { return false }
+  for at, key in route {
+    invariant phone.number == number and phone.presses == route[..at]
+
+    if phone.press(key) == :refused {
+      proof rules.plays_each_part(number, route, at + 1)
+      return false
+    }
   }
 
   phone.is_connected
