@@ -5,6 +5,13 @@ import ./keypad { Digit, Key, Keypad, Spot }
 // All that a player can see of a telephone.
 pub spec data State { keypad: Keypad, finger: Spot, display: List<Digit>, is_connected: Bool }
 
+// Whether `rest` finishes a call that began with these presses, and nothing shorter would.
+pub spec fn is_quickest_finish(number: [Digit], presses: [Key], rest: [Key]) -> Bool {
+  dials(number, presses + rest) and every other: List<Key> {
+    if dials(number, presses + other) { rest.size <= other.size }
+  }
+}
+
 // Whether a new telephone accepts each of these presses, and ends up connected.
 pub spec fn dials(number: [Digit], presses: [Key]) -> Bool {
   played(number, presses) is some(end) and end.is_connected

@@ -1,6 +1,9 @@
 // Finds the fewest presses that complete a call, by an A* search.
 import ./keypad { Digit, Key, Keypad, Spot }
 import ./phone { Phone }
+import ./rules { State, dials, is_quickest_finish, played }
+
+part proofs/solver
 
 // A search gives up after this many positions, so that it can't hang the page.
 const default_budget = 200_000
@@ -11,13 +14,27 @@ type Position { keypad: Keypad, finger: Spot, right_count: Int, wrong_count: Int
 
 // Returns the presses that finish the call from here, or none if the search gave up.
 pub fn shortest_route(start: Phone, budget: Int = default_budget) -> List<Key>? {
+  claim if result is some(route) { is_quickest_finish(start.number, start.presses, route) }
+
   var seen = Set<Position>()
 
   // The telephones still to be tried, by the fewest presses in which each could finish.
   var waiting = Map<Int, List<Phone>>()
   var bound = least_total(start)
   waiting[bound] = [start]
+  spec var tried: List<Visit> = []
+  spec var found: List<Visit> = [visit_of(start)]
   while seen.size < budget and waiting.any((_, phones) => not phones.is_empty()) {
+    invariant is_filed(start, waiting, bound)
+    invariant every position in seen {
+      any visit in tried { visit.place == position.place() }
+    }
+
+    invariant found.has(visit_of(start))
+    invariant none_is_lost(start.number, found, tried, waiting)
+    invariant all_keys_are_tried(start.number, found, tried, bound)
+
+    proof nothing_beats_the_bound(start, tried, bound)
     phone = waiting.get_or_insert(bound, []).pop() else {
       bound += 1
       continue
@@ -27,9 +44,23 @@ pub fn shortest_route(start: Phone, budget: Int = default_budget) -> List<Key>? 
     position = position_of(phone)
     if seen.has(position) { continue }
     seen.add(position)
-    for key in phone.keypad.keys {
+    spec visit = visit_of(phone)
+    spec found_before = found
+    spec tried = tried + [visit]
+    for at, key in phone.keypad.keys {
+      invariant is_filed(start, waiting, bound)
+      invariant none_is_lost(start.number, found, tried, waiting)
+      invariant every earlier in found_before { found.has(earlier) }
+      invariant every done in phone.keypad.keys[..at] {
+        if visit.place.allows(done) { found.has(visit.after(start.number, done)) }
+      }
+
       if not phone.can_press(key) { continue }
       next = phone.after(key)
+      proof places_follow_states(start.number, phone.state(), key)
+      proof no_press_lowers_the_total(start.number, visit, key)
+      prove visit_of(next) == visit.after(start.number, key)
+      spec found = found + [visit_of(next)]
       waiting.get_or_insert(least_total(next), []).push(next)
     }
   }
@@ -40,12 +71,16 @@ pub fn shortest_route(start: Phone, budget: Int = default_budget) -> List<Key>? 
 // What the whole call would take if every key were in reach from now on. No press lowers this, so
 // the first call that the search connects is a shortest one.
 fn least_total(phone: Phone) -> Int {
+  claim result == visit_of(phone).total(phone.number)
+
   if phone.is_connected { return phone.presses.size }
   missing_count = phone.number.size - phone.right_count()
   phone.presses.size + phone.wrong_count() + missing_count + 1
 }
 
 fn position_of(phone: Phone) -> Position {
+  claim if not phone.is_connected { result.place() == visit_of(phone).place }
+
   Position {
     keypad: phone.keypad,
     finger: phone.finger,
