@@ -1,7 +1,15 @@
+import ./model { Model }
+
 // These were worked out by a separate search, which shares no code with the solver.
 test "each call's par" {
   expect errands().map(errand => errand.puzzle.par())
     == [4, 5, 5, 6, 6, 8, 7, 8, 8, 9, 10, 10, 10, 10, 11, 12, 14, 14]
+}
+
+test "the plain telephone needs just par for each call" {
+  found = errands()[each(0..size)].puzzle
+  start = Model { number: number.written(found.number) }
+  expect start.can_finish_within(found.par()) and not start.can_finish_within(found.par() - 1)
 }
 
 test "no number is listed twice" {

@@ -1,3 +1,4 @@
+import ./model { model_of }
 import ./number { Number }
 import ./phone { dialing, keys }
 
@@ -37,6 +38,16 @@ test "no sequence beats the solver's" {
   route = shortest_route(phone) else panic("no route")
   expect finishes(phone, route)
   expect not can_finish_within(phone, route.size - 1)
+}
+
+// This is where the operator uses it.
+test "the plain telephone can't beat the solver from partway through a call" {
+  number = each("80", "24", "589", "1066")
+  phone = dialing(number, each("5", "8C", "55<", "580", "14", "7<<", "589", "241", "13"))
+  route = shortest_route(phone) else panic("no route")
+  expect finishes(phone, route)
+  expect model_of(phone).can_finish_within(route.size)
+  expect not model_of(phone).can_finish_within(route.size - 1)
 }
 
 test "a call can be finished after other presses" (number: Number, presses: List<Key>) {
