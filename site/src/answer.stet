@@ -18,8 +18,8 @@ pub view Answer() {
       <p>"The operator took {game.par} presses."</p>
     }
     <div class="row">
-      if game.next_errand is some(next) {
-        <button class="primary" autofocus on.click={game.open(next)}>
+      if game.next_listing is some(next) {
+        <button class="primary" autofocus on.click={game.open(next.errand())}>
           "Next call"<Icon name={icons.arrow_right}/>
         </button>
       } else {
@@ -28,7 +28,7 @@ pub view Answer() {
       if game.final_score is some(earned) { <ChallengeButton earned={earned}/> }
     </div>
     <div class="row">
-      <button class="small" autofocus={game.next_errand is none} on.click={game.start_over()}>
+      <button class="small" autofocus={game.next_listing is none} on.click={game.start_over()}>
         "Dial again"
       </button>
       <button class="small" on.click={game.demonstrate()}>"Watch it in par"</button>

@@ -1,62 +1,58 @@
 // The phone book: the calls that teach the game, roughly from the easiest to the hardest.
-import ./keypad { Key }
 import ./number { Number }
-import ./phone { Phone }
 import ./puzzle { Puzzle }
 import ./score { Records }
-import ./solver
 
 pub data Errand { name: Text, reason: Text, greeting: Text, puzzle: Puzzle }
-pub data Chapter { title: Text, errands: List<Errand> }
 
-// The routes are found as the page is built, so a number that has none would stop the build. The
-// page only has to play each one through, which makes it a Puzzle.
-data Listing { name: Text, reason: Text, greeting: Text, number: Number, route: List<Key> }
+// The pars are found as the page is built, so a number that has no route would stop the build. A
+// listing is solved again when it's called, since a constant can't carry a Puzzle's proof.
+pub data Listing { name: Text, reason: Text, greeting: Text, number: Number, par: Int }
+pub data Chapter { title: Text, listings: List<Listing> }
 
-const listings: List<(Text, List<Listing>)> = [
-  ("Around the corner", around_the_corner()),
-  ("Across town", across_town()),
-  ("Long distance", long_distance()),
+pub const chapters: List<Chapter> = [
+  Chapter { title: "Around the corner", listings: around_the_corner() },
+  Chapter { title: "Across town", listings: across_town() },
+  Chapter { title: "Long distance", listings: long_distance() },
 ]
 
-const numbers: List<Number> = listings.flat_map(((_, listed)) => listed.map(it => it.number))
-pub const size = numbers.size
+pub const listings: List<Listing> = chapters.flat_map(chapter => chapter.listings)
+pub const size = listings.size
 
-pub fn chapters() -> List<Chapter> {
-  listings.map(((title, listed)) => Chapter { title, errands: listed.map(errand_for) })
-}
+pub fn Listing.errand(self) -> Errand {
+  claim result.puzzle.number == @number
 
-pub fn errands() -> List<Errand> { chapters().flat_map(chapter => chapter.errands) }
-
-fn errand_for(listing: Listing) -> Errand {
-  Listing { name, reason, greeting, number: digits, route } = listing
   Errand {
-    name,
-    reason,
-    greeting,
-    puzzle: Puzzle.checked(digits, route) else panic("{name}'s route doesn't connect"),
+    name: @name,
+    reason: @reason,
+    greeting: @greeting,
+    puzzle: Puzzle.of(@number) else panic("{@name}'s number has no route"),
   }
 }
 
-pub fn position_of(wanted: Number) -> Int? { numbers.find(wanted) }
+pub fn position_of(wanted: Number) -> Int? {
+  listings.find_where(listing => listing.number == wanted)
+}
 
 // The first call that hasn't been made yet, looking on from this position and then from the start.
-pub fn next_errand(records: Records, after: Int? = none) -> Errand? {
+pub fn next_listing(records: Records, after: Int? = none) -> Listing? {
   start = after.map(position => position + 1) else 0
   for step in 0..size {
-    position = (start + step) % size
-    if records.get(numbers[position]) is none { return errands()[position] }
+    listing = listings[(start + step) % size]
+    if records.get(listing.number) is none { return listing }
   }
 
   none
 }
 
-pub fn stars_earned(records: Records) -> Int { numbers.sum(listed => records.star_count(listed)) }
+pub fn stars_earned(records: Records) -> Int {
+  listings.sum(listing => records.star_count(listing.number))
+}
 
 fn entry(digits: Str, name: Str, reason: Str, greeting: Str) -> Listing {
   wanted = number.read(digits) else panic("{digits} isn't a number")
-  route = solver.shortest_route(Phone(wanted)) else panic("{digits} has no route")
-  Listing { name, reason, greeting, number: wanted, route }
+  found = Puzzle.of(wanted) else panic("{digits} has no route")
+  Listing { name, reason, greeting, number: wanted, par: found.par() }
 }
 
 fn around_the_corner() -> List<Listing> {

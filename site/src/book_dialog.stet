@@ -4,7 +4,7 @@ import widgets/dialog
 import ./book { Errand }
 import ./directory
 import ./game
-import ./number
+import ./number { Number }
 import ./stars { Stars }
 
 pub view BookDialog(on.close) {
@@ -24,33 +24,41 @@ pub view BookDialog(on.close) {
       </button>
     </header>
     <div class="chapters">
-      for chapter in book.chapters() key chapter.title {
+      for chapter in book.chapters key chapter.title {
         <section>
           <h3 class="eyebrow">{chapter.title}</h3>
-          for errand in chapter.errands key errand.name {
-            <Entry errand={errand} on.choose={choose(errand)}/>
+          for listing in chapter.listings key listing.name {
+            <Entry
+              name={listing.name}
+              digits={listing.number}
+              par={listing.par}
+              on.choose={choose(listing.errand())}
+            />
           }
         </section>
       }
       <section>
         <h3 class="eyebrow">"Today"</h3>
-        <Entry errand={@daily} on.choose={choose(@daily)}/>
+        <Entry
+          name={@daily.name}
+          digits={@daily.puzzle.number}
+          par={@daily.puzzle.par()}
+          on.choose={choose(@daily)}
+        />
       </section>
       <AnyNumber on.found={choose(value)}/>
     </div>
   </dialog.Dialog>
 }
 
-view Entry(errand: Errand, on.choose) {
-  digits = errand.puzzle.number
-
+view Entry(name: Str, digits: Number, par: Int, on.choose) {
   <button
     class="plain entry"
     aria-current={if digits == game.phone.number { "true" }}
     on.click={on.choose()}
   >
-    <b>{errand.name}</b>
-    <span class="detail">"{number.written(digits)} · par {errand.puzzle.par()}"</span>
+    <b>{name}</b>
+    <span class="detail">"{number.written(digits)} · par {par}"</span>
     <Stars count={game.records.star_count(digits)}/>
   </button>
 }

@@ -39,7 +39,9 @@ pub fn daily_errand(date: time.Date) -> Errand {
 
 // Returns none if no way to dial the number was found.
 pub fn look_up(wanted: Number, today: time.Date) -> Errand? {
-  if book.position_of(wanted) is some(position) { return book.errands()[position] }
+  claim if result is some(errand) { errand.puzzle.number == wanted }
+
+  if book.position_of(wanted) is some(position) { return book.listings[position].errand() }
   daily = daily_errand(today)
   if daily.puzzle.number == wanted { return daily }
   Errand {

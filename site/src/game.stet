@@ -21,7 +21,7 @@ pub data Press { key: Key, outcome: Outcome }
 live saved = storage.slot("restless-telephone.records", Records())
 pub live records = @saved.value
 
-pub var errand = linked_errand() else book.next_errand(@records) else book.errands()[0]
+pub var errand = linked_errand() else (book.next_listing(@records) else book.listings[0]).errand()
 pub var phone = Phone(@errand.puzzle.number)
 pub var dialer = Dialer.player
 pub var last_press: Press? = none
@@ -30,7 +30,7 @@ pub var advice: Advice? = none
 pub live par = @errand.puzzle.par()
 pub live is_players_turn = not @phone.is_connected and @dialer != :operator
 pub live best = @records.get(@phone.number)
-pub live next_errand = book.next_errand(@records, after: book.position_of(@phone.number))
+pub live next_listing = book.next_listing(@records, after: book.position_of(@phone.number))
 
 pub live final_score: Score? = if @phone.is_connected and @dialer != :operator {
   score.rate(@phone.presses.size, @par, had_help: @dialer == :player_with_help)

@@ -3,7 +3,7 @@ import ./phone { dialing }
 
 test "following the operator finishes in the presses that were promised" {
   (position, first) = (each(0..book.size), each(0, 4, 8))
-  goal = book.errands()[position].puzzle
+  goal = book.listings[position].errand().puzzle
   var phone = Phone(goal.number)
   _ = phone.press(phone.keypad.keys[first])
   :press(_, promised) = advise(goal, phone) else panic("no advice")

@@ -6,7 +6,11 @@ test "a route counts only if every press is allowed and the last one connects" {
   expect not connects([8, 0], keys("<80C"))
   expect not connects([8, 0], keys("80CC"))
   expect not connects([8, 1], keys("80C"))
-  expect Puzzle.checked([8, 1], keys("80C")) is none
+}
+
+test "par is the fewest presses, though a longer route connects too" {
+  expect connects([8, 0], keys("809<C"))
+  expect Puzzle.of([8, 0]).map(found => found.par()) == some(3)
 }
 
 test "every number of three digits has a route" {
