@@ -1,4 +1,6 @@
 import ./book
+import ./keypad { Spot }
+import ./model { model_of }
 import ./phone { dialing }
 
 test "following the operator finishes in the presses that were promised" {
@@ -13,6 +15,15 @@ test "following the operator finishes in the presses that were promised" {
   }
 
   expect phone.is_connected
+}
+
+test "the advised key is in reach, wherever the player has wandered" (spots: List<Spot>) {
+  goal = book.listings[each(1, 5)].errand().puzzle
+  var phone = Phone(goal.number)
+  for spot in spots[..min(spots.size, 12)] { _ = phone.press(phone.keypad.keys[spot]) }
+  if phone.is_connected { return }
+  :press(key, _) = advise(goal, phone) else panic("no advice")
+  expect model_of(phone).after(phone.keypad.spot_of(key)) is not none
 }
 
 test "a tangle that would take too long to search gets the advice to start over" {
