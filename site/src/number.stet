@@ -17,7 +17,16 @@ pub fn read(text: Str) -> Number? {
   Number.of(digits)
 }
 
-pub fn written(digits: [Digit]) -> Text { digits.map(digit => "{digit}").join("") }
+pub fn written(digits: [Digit]) -> Text {
+  claim result.size == digits.size and every i, digit in digits { result[i] == '0' + digit }
+
+  digits.map(digit => "{digit}").join("")
+}
+
+// Records are kept under a number's text, so no two numbers may share one.
+pub proof fn is_written_apart(first: [Digit], second: [Digit]) {
+  claim if written(first) == written(second) { first == second }
+}
 
 expect read("007") == some([0, 0, 7])
 expect read(" 867-53 09") == some([8, 6, 7, 5, 3, 0, 9])

@@ -13,7 +13,7 @@ Score is Json
 pub fn rate(presses: Size, par: Size, had_help: Bool) -> Score {
   claim result.presses == presses
   claim (result.stars == 3) == (presses <= par and not had_help)
-  claim (result.stars == 1) == (presses > par + spare_presses or had_help)
+  claim (result.stars == 1) == (presses > par + 4 or had_help)
 
   stars = if had_help or presses > par + spare_presses { 1 } else if presses > par { 2 } else { 3 }
   Score { stars, presses }
@@ -35,6 +35,11 @@ pub fn Records.star_count(self, dialed: Number) -> Int {
 pub fn Records.add(edit self, dialed: Number, score: Score) {
   claim @get(dialed) is some(kept) and is_as_good(kept, score)
   claim @get(dialed) == some(score) or @get(dialed) == old @get(dialed)
+
+  // No other number gains a record, or has its own changed.
+  claim every other: Number { other == dialed or @get(other) == (old self).get(other) } by {
+    number.is_written_apart(dialed, other)
+  }
 
   // Playing again never costs the player a record, for this number or any other.
   claim every name, before in old @best { @best.get(name) is some(now) and is_as_good(now, before) }
@@ -61,4 +66,13 @@ test "a quick call with help doesn't replace a slower one that earned more stars
   records.add([4, 2], rate(11, 7, false))
   expect records.get([4, 2]) == some(Score { stars: 2, presses: 9 })
   expect records.get([0, 4, 2]) is none
+}
+
+test "a record is its own number's alone, even beside one with the same value" {
+  var records = Records()
+  records.add([0, 7], rate(9, 7, false))
+  records.add([0, 0, 7], rate(8, 8, false))
+  expect records.get([0, 7]) == some(Score { stars: 2, presses: 9 })
+  expect records.get([0, 0, 7]) == some(Score { stars: 3, presses: 8 })
+  expect records.get([7, 0]) is none
 }
