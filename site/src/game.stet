@@ -4,39 +4,33 @@ import router
 import storage
 import time
 import widgets/toasts
+import ./attempt { Attempt, Press }
 import ./book { Errand }
 import ./directory
 import ./keypad { Key }
 import ./number
-import ./operator { Advice }
-import ./phone { Outcome, Phone }
-import ./score { Records, Score }
+import ./score { Records }
 import ./sound
 
 const demonstration_pace = 1200ms
 
-pub type Dialer = player | player_with_help | operator
-pub data Press { key: Key, outcome: Outcome }
-
 live saved = storage.slot("restless-telephone.records", Records())
 pub live records = @saved.value
 
-pub var errand = linked_errand() else (book.next_listing(@records) else book.listings[0]).errand()
-pub var phone = Phone(@errand.puzzle.number)
-pub var dialer = Dialer.player
-pub var last_press: Press? = none
-pub var advice: Advice? = none
+var current =
+  Attempt(linked_errand() else (book.next_listing(@records) else book.listings[0]).errand())
+
+pub live errand = @current.errand
+pub live phone = @current.phone
+pub live dialer = @current.dialer
+pub live last_press = @current.last_press
+pub live advice = @current.advice
+pub live is_players_turn = @current.is_players_turn()
+pub live final_score = @current.score()
 
 pub live par = @errand.puzzle.par()
-pub live is_players_turn = not @phone.is_connected and @dialer != :operator
 pub live best = @records.get(@phone.number)
 pub live next_listing = book.next_listing(@records, after: book.position_of(@phone.number))
-
-pub live final_score: Score? = if @phone.is_connected and @dialer != :operator {
-  score.rate(@phone.presses.size, @par, had_help: @dialer == :player_with_help)
-} else {
-  none
-}
 
 pub fn today() -> time.Date { locale.local_date(Clock.now()) else time.date(Clock.now()) }
 
@@ -54,53 +48,37 @@ task report_broken_link {
 
 pub fn open(take chosen: Errand) {
   router.replace("?dial={number.written(chosen.puzzle.number)}")
-  @errand = chosen
-  start_over()
+  demonstrate.stop()
+  @current = Attempt(chosen)
 }
 
 pub fn start_over() {
   demonstrate.stop()
-  reset(:player)
-}
-
-fn reset(dialer: Dialer) {
-  @phone = Phone(@errand.puzzle.number)
-  @dialer = dialer
-  @last_press = none
-  @advice = none
+  @current = Attempt(@errand)
 }
 
 pub fn press(key: Key) {
-  if @is_players_turn { make_press(key) }
+  made = @current.press(key) else return
+  sound.play(made.key, made.outcome)
+  if made.outcome == :connected { save_score() }
 }
 
-fn make_press(key: Key) {
-  outcome = @phone.press(key)
-  @last_press = Press { key, outcome }
-  sound.play(key, outcome)
-  if outcome != :refused { @advice = none }
-  if outcome == :connected { save_score() }
-}
-
-pub fn ask_operator() {
-  if not @is_players_turn { return }
-  @advice = operator.advise(@errand.puzzle, @phone)
-  if @advice is some(:press(_, _)) { @dialer = :player_with_help }
-}
+pub fn ask_operator() { @current.ask_operator() }
 
 // The operator dials the number's checked sequence, slowly enough to follow.
 pub action demonstrate() {
   restart if running
 
-  reset(:operator)
-  for key in copy @errand.puzzle.route {
+  @current = Attempt.by_operator(@errand)
+  while not @phone.is_connected {
     await sleep(demonstration_pace)
-    make_press(key)
+    made = @current.show_next_press() else return
+    sound.play(made.key, made.outcome)
   }
 }
 
 fn save_score() {
-  earned = @final_score else return
-  dialed = @phone.number
+  earned = @current.score() else return
+  dialed = @current.phone.number
   @saved.change(it => it.add(dialed, earned))
 }

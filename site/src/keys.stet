@@ -2,6 +2,7 @@
 // or the focus never has to chase a key.
 import icons { Icon }
 import ./arrows { Arrows }
+import ./attempt { Press }
 import ./game
 import ./grid { center_of }
 import ./key_art { KeyIcon, tint_of }
@@ -68,7 +69,7 @@ view Cap(of: Key) {
     class="cap {tint_of(of)}"
     class.far={not game.phone.can_press(of)}
     class.wanted={of == game.phone.wanted_key()}
-    class.refused={game.last_press == some(game.Press { key: of, outcome: :refused })}
+    class.refused={game.last_press == some(Press { key: of, outcome: :refused })}
     data-key={of.label()}
     style.translate="{center.x}px {center.y}px"
   >

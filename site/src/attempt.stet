@@ -1,0 +1,124 @@
+// One try at an errand, from a fresh start until it connects or is given up.
+import ./book { Errand }
+import ./keypad { Key }
+import ./operator { Advice }
+import ./phone { Outcome, Phone }
+import ./rules { is_quickest_finish }
+import ./score { Records, Score }
+
+pub type Dialer = player | player_with_help | operator
+pub data Press { key: Key, outcome: Outcome }
+
+pub type Attempt {
+  pub readonly errand: Errand,
+  pub readonly phone: Phone,
+  pub readonly dialer: Dialer,
+  pub readonly last_press: Press? = none,
+  pub readonly advice: Advice? = none,
+}
+  claim @phone.number == @errand.puzzle.number
+
+  // Advice is never left over from an earlier press, and a hint is never free.
+  claim if @advice is some(advice) { advice.is_right_for(@phone) }
+  claim if @advice is some(:press(_, _)) { @dialer == :player_with_help }
+
+  // The operator only ever dials the number's own route.
+  claim if @dialer == :operator { @errand.puzzle.route.starts_with(@phone.presses) }
+
+  claim every method { @errand == old @errand }
+
+  // The telephone changes by one press, or not at all.
+  claim every method {
+    @phone == old @phone or any key: Key { @phone.presses == old @phone.presses + [key] }
+  }
+
+  // A hint stays counted, and the operator's call never becomes the player's.
+  claim every method {
+    @dialer == old @dialer or (old @dialer == :player and @dialer == :player_with_help)
+  }
+
+pub fn Attempt.new(take errand: Errand) -> Attempt {
+  claim result.errand == errand and result.phone.presses == [] and result.dialer == :player
+  claim result.last_press is none and result.advice is none
+
+  phone = Phone(errand.puzzle.number)
+  Attempt { errand, phone, dialer: :player }
+}
+
+pub fn Attempt.by_operator(take errand: Errand) -> Attempt {
+  claim result.errand == errand and result.phone.presses == [] and result.dialer == :operator
+
+  phone = Phone(errand.puzzle.number)
+  Attempt { errand, phone, dialer: :operator }
+}
+
+pub fn Attempt.is_players_turn(self) -> Bool { not @phone.is_connected and @dialer != :operator }
+
+// The player's press. Returns none if it isn't their turn.
+pub fn Attempt.press(edit self, key: Key) -> Press? {
+  spec is_accepted = old @dialer != :operator and old @phone.can_press(key)
+  claim if is_accepted {
+    @phone.presses == old @phone.presses + [key]
+  } else {
+    @phone == old @phone
+  }
+
+  claim @dialer == old @dialer
+  claim (result is some(Press { outcome: :connected, .. }))
+    == (@phone.is_connected and not old @phone.is_connected)
+
+  if not @is_players_turn() { return none }
+  press = Press { key, outcome: @phone.press(key) }
+  @last_press = press
+  if press.outcome != :refused { @advice = none }
+  press
+}
+
+// The operator's next press. Returns none once they've finished, or if the call isn't theirs.
+pub fn Attempt.show_next_press(edit self) -> Press? {
+  claim if old @dialer == :operator and old @phone.presses.size < @errand.puzzle.route.size {
+    @phone.presses.size == old @phone.presses.size + 1
+  } else {
+    identical(self, old self)
+  }
+
+  if @dialer != :operator { return none }
+  key = try @errand.puzzle.route.get(@phone.presses.size)
+  proof rules.plays_each_part(@phone.number, @errand.puzzle.route, @phone.presses.size + 1)
+  prove @errand.puzzle.route[..@phone.presses.size + 1] == @phone.presses + [key]
+  press = Press { key, outcome: @phone.press(key) }
+  @last_press = press
+  @advice = none
+  press
+}
+
+pub fn Attempt.ask_operator(edit self) {
+  claim @phone == old @phone
+  claim if (old self).is_players_turn() { @advice is not none } else { identical(self, old self) }
+
+  // Being told to start over isn't a hint.
+  claim if @advice is not some(:press(_, _)) { @dialer == old @dialer }
+
+  if not @is_players_turn() { return }
+  advice = operator.advise(@errand.puzzle, @phone)
+  if advice is :press(_, _) { @dialer = :player_with_help }
+  @advice = advice
+}
+
+// Only a call that the player connected has a score.
+pub fn Attempt.score(self) -> Score? {
+  claim (result is not none) == (@phone.is_connected and @dialer != :operator)
+  claim if result is some(earned) {
+    earned
+      == score.rate(@phone.presses.size, @errand.puzzle.route.size, had_help: @dialer != :player)
+  }
+
+  // Three stars go to just those who had no help, and whom nobody could have beaten.
+  claim if result is some(earned) {
+    (earned.stars == 3)
+      == (@dialer == :player and is_quickest_finish(@phone.number, [], @phone.presses))
+  }
+
+  if not @phone.is_connected or @dialer == :operator { return none }
+  score.rate(@phone.presses.size, @errand.puzzle.par(), had_help: @dialer == :player_with_help)
+}

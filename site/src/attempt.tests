@@ -1,0 +1,51 @@
+import ./phone { keys }
+
+// Grandma's number is 589, and its par is 4.
+fn calling_grandma(presses: Str) -> Attempt {
+  var call = Attempt(book.listings[0].errand())
+  for key in keys(presses) { _ = call.press(key) }
+  call
+}
+
+test "only a connected call has a score, and a press that's out of reach isn't in it" {
+  expect calling_grandma("589").score() is none
+  expect calling_grandma("0589C5").score() == some(Score { stars: 3, presses: 4 })
+}
+
+test "a hint stays counted, even if it's ignored and the call is made in par" {
+  var call = calling_grandma("")
+  call.ask_operator()
+  _ = call.press(:digit(0))
+  expect call.advice == some(:press(:digit(5), 4))
+  for key in keys("589C") { _ = call.press(key) }
+  expect call.advice is none and call.score() == some(Score { stars: 1, presses: 4 })
+}
+
+test "asking the operator after the answer costs nothing" {
+  var call = calling_grandma("589C")
+  call.ask_operator()
+  expect call.score() == some(Score { stars: 3, presses: 4 })
+}
+
+test "being told to start over isn't a hint, and doesn't take back an earlier one" {
+  had_hint = each(false, true)
+  var call = Attempt(book.listings[17].errand())
+  if had_hint { call.ask_operator() }
+  for key in keys("76554616849173") { _ = call.press(key) }
+  call.ask_operator()
+  expect call.advice == some(:start_over)
+  expect call.dialer == if had_hint { :player_with_help } else { :player }
+}
+
+test "the operator and the player never press for each other" {
+  var own = calling_grandma("5")
+  expect own.show_next_press() is none and own.phone.presses == keys("5")
+
+  var shown = Attempt.by_operator(own.errand)
+  for key in keys("589C") {
+    expect shown.press(key) is none
+    expect shown.show_next_press()?.key == some(key)
+  }
+
+  expect shown.phone.is_connected and shown.score() is none and shown.show_next_press() is none
+}
