@@ -4,6 +4,11 @@ import site
 import widgets/shortcuts
 import widgets/toasts
 import widgets/tooltips
+import ./attempt
+import ./operator
+import ./puzzle
+import ./score
+import ./solver
 import ./book_dialog { BookDialog }
 import ./caption { Caption }
 import ./commands
@@ -17,6 +22,14 @@ import ./sound
 import ./telephone { Telephone }
 
 const config = site.Config { base: "./" }
+
+// A record comes only from an attempt, and nothing else is saved but the choice of sound.
+claim never uses score.Records.add except [attempt.Attempt.add_score_to]
+claim never uses Storage.set except [game.save_score, sound.toggle]
+
+// No handler or view gets a hint that isn't counted.
+claim never uses operator.advise except [attempt.Attempt.ask_operator]
+claim never uses solver.shortest_route except [puzzle.Puzzle.of, operator.advise]
 
 type Overlay = book | help
 

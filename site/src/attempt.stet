@@ -1,6 +1,7 @@
 // One try at an errand, from a fresh start until it connects or is given up.
 import ./book { Errand }
 import ./keypad { Key }
+import ./number { Number }
 import ./operator { Advice }
 import ./phone { Outcome, Phone }
 import ./rules { is_quickest_finish }
@@ -121,4 +122,25 @@ pub fn Attempt.score(self) -> Score? {
 
   if not @phone.is_connected or @dialer == :operator { return none }
   score.rate(@phone.presses.size, @errand.puzzle.par(), had_help: @dialer == :player_with_help)
+}
+
+pub fn Attempt.add_score_to(self, edit records: Records) {
+  spec dialed = @errand.puzzle.number
+  claim if @score() is some(earned) {
+    records.get(dialed) is some(kept)
+      and score.is_as_good(kept, earned)
+      and (kept == earned or (old records).get(dialed) == some(kept))
+  } else {
+    identical(records, old records)
+  }
+
+  claim every other: Number {
+    other == dialed or records.get(other) == (old records).get(other)
+  }
+
+  claim if (old records).get(dialed) is some(before) {
+    records.get(dialed) is some(kept) and score.is_as_good(kept, before)
+  }
+
+  if @score() is some(earned) { records.add(@phone.number, earned) }
 }

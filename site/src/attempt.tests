@@ -12,6 +12,14 @@ test "only a connected call has a score, and a press that's out of reach isn't i
   expect calling_grandma("0589C5").score() == some(Score { stars: 3, presses: 4 })
 }
 
+test "a record is added once the call connects, under its own number" {
+  var records = Records()
+  calling_grandma("580<C9").add_score_to(edit records)
+  expect records == Records()
+  calling_grandma("580<C9C").add_score_to(edit records)
+  expect records.get([5, 8, 9]) == some(Score { stars: 2, presses: 7 })
+}
+
 test "a hint stays counted, even if it's ignored and the call is made in par" {
   var call = calling_grandma("")
   call.ask_operator()

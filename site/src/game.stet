@@ -78,7 +78,6 @@ pub action demonstrate() {
 }
 
 fn save_score() {
-  earned = @current.score() else return
-  dialed = @current.phone.number
-  @saved.change(it => it.add(dialed, earned))
+  finished = copy @current
+  @saved.change(it => finished.add_score_to(edit it))
 }

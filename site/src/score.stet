@@ -51,7 +51,7 @@ pub fn Records.add(edit self, dialed: Number, score: Score) {
   @best[number.written(dialed)] = score
 }
 
-spec fn is_as_good(score: Score, other: Score) -> Bool {
+pub spec fn is_as_good(score: Score, other: Score) -> Bool {
   score.stars > other.stars or (score.stars == other.stars and score.presses <= other.presses)
 }
 
