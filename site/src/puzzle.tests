@@ -20,4 +20,11 @@ test "every number of three digits has a route" {
   }
 }
 
+test "every number of four digits has a route" {
+  (first, second) = (each(0..=9), each(0..=9))
+  for third in 0..=9 {
+    for fourth in 0..=9 { expect Puzzle.of([first, second, third, fourth]) is not none }
+  }
+}
+
 test "a number of any length has a route" (number: Number) { expect Puzzle.of(number) is not none }
