@@ -5,10 +5,6 @@ import widgets/shortcuts
 import widgets/toasts
 import widgets/tooltips
 import ./attempt
-import ./operator
-import ./puzzle
-import ./score
-import ./solver
 import ./book_dialog { BookDialog }
 import ./caption { Caption }
 import ./commands
@@ -16,8 +12,12 @@ import ./game
 import ./habit_list { HabitList }
 import ./help { HelpDialog }
 import ./note { Note, Progress }
+import ./operator
 import ./outlook { Outlook }
 import ./peek
+import ./puzzle
+import ./score
+import ./solver
 import ./sound
 import ./telephone { Telephone }
 
@@ -27,7 +27,7 @@ const config = site.Config { base: "./" }
 claim never uses score.Records.add except [attempt.Attempt.add_score_to]
 claim never uses Storage.set except [game.save_score, sound.toggle]
 
-// No handler or view gets a hint that isn't counted.
+// Only an attempt asks the operator, so that the hint is counted.
 claim never uses operator.advise except [attempt.Attempt.ask_operator]
 claim never uses solver.shortest_route except [puzzle.Puzzle.of, operator.advise]
 

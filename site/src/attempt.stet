@@ -86,7 +86,6 @@ pub fn Attempt.show_next_press(edit self) -> Press? {
   if @dialer != :operator { return none }
   key = try @errand.puzzle.route.get(@phone.presses.size)
   proof rules.plays_each_part(@phone.number, @errand.puzzle.route, @phone.presses.size + 1)
-  prove @errand.puzzle.route[..@phone.presses.size + 1] == @phone.presses + [key]
   press = Press { key, outcome: @phone.press(key) }
   @last_press = press
   @advice = none

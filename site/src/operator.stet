@@ -31,8 +31,9 @@ pub fn advise(goal: Puzzle, phone: Phone) -> Advice {
 
   route = route_from(goal, phone) else return :start_over
   key = route.first() else return :start_over
+
+  // The whole route is accepted, so its first key is in reach.
   proof rules.plays_each_part(phone.number, phone.presses + route, phone.presses.size + 1)
-  prove (phone.presses + route)[..phone.presses.size + 1] == phone.presses + [key]
   :press(key, route.size)
 }
 

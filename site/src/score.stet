@@ -37,9 +37,7 @@ pub fn Records.add(edit self, dialed: Number, score: Score) {
   claim @get(dialed) == some(score) or @get(dialed) == old @get(dialed)
 
   // No other number gains a record, or has its own changed.
-  claim every other: Number { other == dialed or @get(other) == (old self).get(other) } by {
-    number.is_written_apart(dialed, other)
-  }
+  claim every other: Number { other == dialed or @get(other) == (old self).get(other) }
 
   // Playing again never costs the player a record, for this number or any other.
   claim every name, before in old @best { @best.get(name) is some(now) and is_as_good(now, before) }

@@ -22,6 +22,8 @@ pub fn shortest_route(start: Phone, budget: Int = default_budget) -> List<Key>? 
   var waiting = Map<Int, List<Phone>>()
   var bound = least_total(start)
   waiting[bound] = [start]
+
+  // For the proof, the visits that have been gone on from, and all that have ever waited.
   spec var tried: List<Visit> = []
   spec var found: List<Visit> = [visit_of(start)]
   while seen.size < budget and waiting.any((_, phones) => not phones.is_empty()) {
@@ -34,6 +36,7 @@ pub fn shortest_route(start: Phone, budget: Int = default_budget) -> List<Key>? 
     invariant none_is_lost(start.number, found, tried, waiting)
     invariant all_keys_are_tried(start.number, found, tried, bound)
 
+    // Every lower total has been used up, so a call that connects now is a shortest one.
     proof nothing_beats_the_bound(start, tried, bound)
     phone = waiting.get_or_insert(bound, []).pop() else {
       bound += 1

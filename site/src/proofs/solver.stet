@@ -86,8 +86,6 @@ spec fn Visit.total(self, number: [Digit]) -> Int {
 proof fn places_follow_states(number: [Digit], state: State, key: Key) {
   require not state.is_connected
   claim place_of(number, state.after(number, key)) == place_of(number, state).after(number, key)
-
-  cases key
 }
 
 proof fn no_press_lowers_the_total(number: [Digit], visit: Visit, key: Key) {
@@ -95,8 +93,7 @@ proof fn no_press_lowers_the_total(number: [Digit], visit: Visit, key: Key) {
   claim visit.total(number) <= visit.after(number, key).total(number)
 }
 
-// `tried` has each place that the search has gone on from, and the presses that it took to get
-// there.
+// Whether the search has already gone on from this place, after no more presses than this.
 spec fn is_tried(tried: [Visit], visit: Visit) -> Bool {
   any earlier in tried {
     earlier.place == visit.place and earlier.presses <= visit.presses
@@ -138,8 +135,6 @@ proof fn nothing_is_overlooked(start: Phone, tried: [Visit], bound: Int, rest: [
       }
 
       no_press_lowers_the_total(start.number, visit, key)
-      prove visit.place.allows(key)
-      prove is_no_better(start.number, tried, bound, visit.after(start.number, key))
     }
   }
 }
@@ -184,6 +179,7 @@ spec fn none_is_lost(
   every visit in found { is_tried(tried, visit) or is_waiting(number, waiting, visit) }
 }
 
+// Each key in reach of a tried place has led to a visit that was found.
 spec fn all_keys_are_tried(number: [Digit], found: [Visit], tried: [Visit], bound: Int) -> Bool {
   every visit in tried {
     not visit.place.is_connected and visit.total(number) <= bound and every key: Key {
