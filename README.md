@@ -30,22 +30,44 @@ The brief is SPEC.md. Where it's silent, these were chosen.
 
 ## What's proved
 
-These hold for every sequence of presses.
+These hold for every number and every sequence of presses, in calls that return. site/src/rules.stet has the rules as the claims state them.
 
+**The telephone**
+
+- A call begins with the ordinary layout, the finger on the 5 and an empty display. From then on, the telephone is just what its counted presses have made of that.
 - The keypad always has each key exactly once.
 - A press is accepted just when the key is under the finger or beside it, and the call hasn't connected. A refused press changes nothing.
 - A digit goes on the end of the display, and its habit moves every key as a separate description by rows and columns says. Which digit has which habit, and the page's words for it, are only tested.
 - Erase removes just the last digit, if there is one, and moves no key.
 - The call connects when Call is pressed with exactly the number on the display, and in no other way.
-- Stars follow from the presses, par and hints as above, and adding a score never makes any record worse. That the page passes in the right figures, and saves the records, is only tested.
 
-Every number that's offered has a dialing sequence, and that's checked each time a puzzle is made: the solver's answer is played through the rules, and the number is refused unless it connects. It's proved that no puzzle can be made without passing that check. The check itself is only tested.
+**Par and hints**
+
+- Every puzzle has a sequence that dials its number, and no shorter sequence does. Par is its length. The sequence is also played through whenever a puzzle is made, and that check is proved to follow the rules.
+- Looking up a number gives a puzzle for that number, or none. A puzzle is refused only if the search gives up. How seldom it does is only tested.
+- The key that the operator advises is in reach, and begins a quickest way to finish from where you are, in just the presses promised. Advice is never left over from an earlier press.
+- The operator always has a hint before your first press. That there's usually one later is only tested.
+
+**A try and its score**
+
+- A try's telephone has its errand's number, and changes by one press at a time.
+- A hint stays counted to the end of the try. Being told to start over isn't a hint.
+- The operator's own call follows the puzzle's sequence, takes no presses from the player, and has no score.
+- A try has a score just when the player has connected it. The stars follow from that try's presses, par and hints as above, so three go to just those who had no hint and couldn't have been beaten.
+- Adding a try to the records keeps the better of its score and that number's record, and changes no other number's. A try with no score changes nothing.
+
+The compiler also checks that nothing on the page adds a record or asks the operator except through a try, and that only `save_score` and the sound's button write to storage.
+
+The proofs stop at the handlers in game.stet, which hold the current try, and at what the page draws.
 
 ## What's only tested
 
-- **That par is the shortest.** The solver is compared with trying every sequence for all two-digit numbers, and with a separate search's answers for the book.
-- **That a sequence is always found.** It is for every number of two or three digits, a sample of longer ones, and a year of daily numbers. The search has a limit, so a long number might be refused.
-- **All that the page shows and does.** Page tests read back the layout, the display, the arrows, the captions and the scores. They play the whole book, and try the keyboard, touch, two tabs, broken links and small screens.
+Several of these tests use a plain telephone, in model.tests, which shares no code with the real one. It also confirms the habits, the book's pars, and the solver's answers from partway through a call.
+
+- **That a sequence is always found.** It is for every number of two to four digits, a sample of longer ones, and a year of daily numbers. One run by hand found one for every number of five or six digits. The search has a limit, so a number of seven might be refused.
+- **The handlers.** They have to pass each key to the current try, replace that only with a fresh one for the right errand, and save its score when it connects. Random sessions of presses, hints, restarts and reloads are compared with the plain telephone after every step, saved records included.
+- **The phone book's list.** Its pars come from the same solver as the page is built, and a test compares them with the puzzles'. Choosing the next call and the number of the day, and reading a typed number, are tested too.
+- **All that the page shows.** Page tests read back the layout, the display, the arrows, the captions and the scores. They play the whole book, and try the keyboard, touch, two tabs, broken links and small screens.
 
 Two of the touch tones' pitches are tested, but nobody has listened to the sound.
 
@@ -55,7 +77,8 @@ It's all in site/src.
 
 | Part | Files |
 |-|-|
-| The rules | keypad, habit, phone, number, score |
+| The rules | keypad, habit, phone, number, score, attempt |
+| What the claims say, and why par is the shortest | rules, proofs/solver |
 | Finding and checking sequences | solver, puzzle, operator |
 | Whom to call | book, directory |
 | The state | game, peek, sound |
