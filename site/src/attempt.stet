@@ -93,8 +93,10 @@ pub fn Attempt.show_next_press(edit self) -> Press? {
 }
 
 pub fn Attempt.ask_operator(edit self) {
+  spec may_ask = old @dialer != :operator and not old @phone.is_connected
   claim @phone == old @phone
-  claim if (old self).is_players_turn() { @advice is not none } else { identical(self, old self) }
+  claim if may_ask { @advice is not none } else { identical(self, old self) }
+  claim if may_ask and @phone.presses == [] { @advice is some(:press(_, _)) }
 
   // Being told to start over isn't a hint.
   claim if @advice is not some(:press(_, _)) { @dialer == old @dialer }
