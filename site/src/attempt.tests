@@ -1,8 +1,18 @@
+import ./number
 import ./phone { keys }
+import ./puzzle { Puzzle }
 
 // Grandma's number is 589, and its par is 4.
 fn calling_grandma(presses: Str) -> Attempt {
   var call = Attempt(book.listings[0].errand())
+  for key in keys(presses) { _ = call.press(key) }
+  call
+}
+
+fn calling(digits: Str, presses: Str) -> Attempt {
+  wanted = number.read(digits) else panic("not a number")
+  found = Puzzle.of(wanted) else panic("no route")
+  var call = Attempt(Errand { name: "", reason: "", greeting: "", puzzle: found })
   for key in keys(presses) { _ = call.press(key) }
   call
 }
@@ -43,6 +53,25 @@ test "being told to start over isn't a hint, and doesn't take back an earlier on
   call.ask_operator()
   expect call.advice == some(:start_over)
   expect call.dialer == if had_hint { :player_with_help } else { :player }
+}
+
+// Par is 20, and the puzzle's own route begins with a 5. The search from the 3 is a long one.
+test "a player who can still make par gets a hint, however hard the number" {
+  set_time_limit(2m)
+  var call = calling("3904277", "3")
+  call.ask_operator()
+  expect call.errand.puzzle.par() == 20 and call.advice is some(:press(_, 19))
+}
+
+// The search is longer after the Erase than it was before it.
+test "a player who does as the operator says gets the next hint too" {
+  set_time_limit(2m)
+  var call = calling("3977014", "414")
+  call.ask_operator()
+  expect call.advice == some(:press(:erase, 21))
+  _ = call.press(:erase)
+  call.ask_operator()
+  expect call.advice is some(:press(_, 20))
 }
 
 test "the operator and the player never press for each other" {
