@@ -4,7 +4,7 @@ import ./keypad { Key }
 import ./number { Number }
 import ./operator { Advice }
 import ./phone { Outcome, Phone }
-import ./rules { is_quickest_finish }
+import ./rules { can_finish_in, is_quickest_finish }
 import ./score { Records, Score }
 
 pub type Dialer = player | player_with_help | operator
@@ -98,6 +98,11 @@ pub fn Attempt.ask_operator(edit self) {
   claim if may_ask { @advice is not none } else { identical(self, old self) }
   claim if may_ask and @phone.presses == [] { @advice is some(:press(_, _)) }
 
+  // Nobody is told to start over while they can still make par.
+  claim if may_ask and can_finish_in(@phone.number, @phone.presses, @errand.puzzle.route.size) {
+    @advice is some(:press(_, _))
+  }
+
   // Being told to start over isn't a hint.
   claim if @advice is not some(:press(_, _)) { @dialer == old @dialer }
 
@@ -105,6 +110,22 @@ pub fn Attempt.ask_operator(edit self) {
   advice = operator.advise(@errand.puzzle, @phone)
   if advice is :press(_, _) { @dialer = :player_with_help }
   @advice = advice
+}
+
+// A player who does as a hint says gets the next one too, and so is led all the way to an answer.
+pub proof fn hints_go_on(call: Attempt) {
+  claim if follow_hint_and_ask_again(call) is some(next) {
+    next.phone.is_connected or next.advice is some(:press(_, _))
+  }
+}
+
+// Only that claim calls this. It returns none if there's no hint to follow.
+fn follow_hint_and_ask_again(call: Attempt) -> Attempt? {
+  :press(key, _) = try call.advice else return none
+  var next = copy call
+  _ = next.press(key)
+  next.ask_operator()
+  next
 }
 
 // Only a call that the player connected has a score.

@@ -12,6 +12,13 @@ pub spec fn is_quickest_finish(number: [Digit], presses: [Key], rest: [Key]) -> 
   }
 }
 
+// Whether a call that began with these presses can connect in at most `total`, counting those.
+pub spec fn can_finish_in(number: [Digit], presses: [Key], total: Int) -> Bool {
+  any rest: List<Key> {
+    dials(number, presses + rest) and presses.size + rest.size <= total
+  }
+}
+
 // Whether a new telephone accepts each of these presses, and ends up connected.
 pub spec fn dials(number: [Digit], presses: [Key]) -> Bool {
   played(number, presses) is some(end) and end.is_connected
