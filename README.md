@@ -26,7 +26,7 @@ The brief is SPEC.md. Where it's silent, these were chosen.
 - Call connects only if the display is exactly the number. Otherwise it just moves the finger, as Erase does on an empty display.
 - Every press counts, unless it's out of reach. Par is the fewest that will do, and earns three stars. Up to four more earn two. Anything longer earns one, and so does a try that used a hint.
 - The best try at each number is kept in the browser: most stars, and then fewest presses. A reload keeps a number that you chose, but starts its call over.
-- If a hint would take too long to find, which can happen after a long run of wrong digits, the operator tells you to start over.
+- If a hint would take too long to find, the operator tells you to start over. In the book that takes at least five presses, but on the hardest numbers of seven digits one wrong digit can do it.
 
 ## What's proved
 
@@ -46,7 +46,7 @@ These hold for every number and every sequence of presses, in calls that return.
 - Every puzzle has a sequence that dials its number, and no shorter sequence does. Par is its length. The sequence is also played through whenever a puzzle is made, and that check is proved to follow the rules.
 - Looking up a number gives a puzzle for that number, or none. A puzzle is refused only if the search gives up. How seldom it does is only tested.
 - The key that the operator advises is in reach, and begins a quickest way to finish from where you are, in just the presses promised. Advice is never left over from an earlier press.
-- The operator always has a hint before your first press. That there's usually one later is only tested.
+- The operator always has a hint while you can still make par, and after a hint that you've just followed. That there's usually one at other times is only tested.
 
 **A try and its score**
 
@@ -78,7 +78,7 @@ It's all in site/src.
 | Part | Files |
 |-|-|
 | The rules | keypad, habit, phone, number, score, attempt |
-| What the claims say, and why par is the shortest | rules, proofs/solver |
+| What the claims say, and why par is the shortest | rules, proofs/solver, proofs/operator |
 | Finding and checking sequences | solver, puzzle, operator |
 | Whom to call | book, directory |
 | The state | game, peek, sound |

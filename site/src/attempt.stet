@@ -16,8 +16,13 @@ pub type Attempt {
   pub readonly dialer: Dialer,
   pub readonly last_press: Press? = none,
   pub readonly advice: Advice? = none,
+
+  // The puzzle's route, until the operator has had to work out another.
+  plan: List<Key>,
 }
   claim @phone.number == @errand.puzzle.number
+  claim operator.is_plan_for(@plan, @phone.number, @phone.presses)
+  claim if @advice is some(:press(key, _)) { operator.keeps_to(@plan, @phone.presses + [key]) }
 
   // Advice is never left over from an earlier press, and a hint is never free.
   claim if @advice is some(advice) { advice.is_right_for(@phone) }
@@ -43,14 +48,16 @@ pub fn Attempt.new(take errand: Errand) -> Attempt {
   claim result.last_press is none and result.advice is none
 
   phone = Phone(errand.puzzle.number)
-  Attempt { errand, phone, dialer: :player }
+  plan = errand.puzzle.route
+  Attempt { errand, phone, dialer: :player, plan }
 }
 
 pub fn Attempt.by_operator(take errand: Errand) -> Attempt {
   claim result.errand == errand and result.phone.presses == [] and result.dialer == :operator
 
   phone = Phone(errand.puzzle.number)
-  Attempt { errand, phone, dialer: :operator }
+  plan = errand.puzzle.route
+  Attempt { errand, phone, dialer: :operator, plan }
 }
 
 pub fn Attempt.is_players_turn(self) -> Bool { not @phone.is_connected and @dialer != :operator }
@@ -107,7 +114,7 @@ pub fn Attempt.ask_operator(edit self) {
   claim if @advice is not some(:press(_, _)) { @dialer == old @dialer }
 
   if not @is_players_turn() { return }
-  advice = operator.advise(@errand.puzzle, @phone)
+  advice = operator.advise(@phone, @errand.puzzle.par(), edit @plan)
   if advice is :press(_, _) { @dialer = :player_with_help }
   @advice = advice
 }

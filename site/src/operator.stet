@@ -1,12 +1,13 @@
 // What the operator tells a player who asks for help.
-import ./keypad { Key }
+import ./keypad { Digit, Key }
 import ./phone { Phone }
-import ./puzzle { Puzzle }
-import ./rules { is_quickest_finish }
+import ./rules { can_finish_in, dials, is_quickest_finish }
 import ./solver
 
-// A search of this many positions takes under a second in a browser. Only a display that's full of
-// wrong digits tends to need more, and then starting over is the better advice.
+part proofs/operator
+
+// A search of this many positions takes under a second in a browser. The operator only looks any
+// further for a player who may yet make par.
 const budget = 50_000
 
 // `remaining` counts this press too.
@@ -22,28 +23,39 @@ pub spec fn Advice.is_right_for(self, phone: Phone) -> Bool {
   }
 }
 
-pub fn advise(goal: Puzzle, phone: Phone) -> Advice {
-  require phone.number == goal.number
-  claim result.is_right_for(phone)
-
-  // A player who takes the advice to start over is never told that again.
-  claim if phone.presses == [] { result is :press(_, _) }
-
-  route = route_from(goal, phone) else return :start_over
-  key = route.first() else return :start_over
-
-  // The whole route is accepted, so its first key is in reach.
-  proof rules.plays_each_part(phone.number, phone.presses + route, phone.presses.size + 1)
-  :press(key, route.size)
+// A plan is a whole call, from its first press. While the player keeps to it, no call that begins
+// with their presses is quicker.
+pub spec fn is_plan_for(plan: [Key], number: [Digit], presses: [Key]) -> Bool {
+  dials(number, plan) and every other: List<Key> {
+    if keeps_to(plan, presses) and keeps_to(other, presses) and dials(number, other) {
+      plan.size <= other.size
+    }
+  }
 }
 
-// A player who's still on the checked route needs no search, so starting over always gets help.
-fn route_from(goal: Puzzle, phone: Phone) -> List<Key>? {
-  require phone.number == goal.number
-  claim if result is some(rest) { is_quickest_finish(phone.number, phone.presses, rest) }
-  claim if phone.presses == [] { result == some(goal.route) }
+pub spec fn keeps_to(plan: [Key], presses: [Key]) -> Bool {
+  presses.size <= plan.size and plan[..presses.size] == presses
+}
+
+// The operator reads from the plan, and only searches for a new one if the player has left it.
+pub fn advise(phone: Phone, par: Int, edit plan: List<Key>) -> Advice {
+  proved require is_plan_for(plan, phone.number, phone.presses) and not phone.is_connected
+  claim is_plan_for(plan, phone.number, phone.presses) and result.is_right_for(phone)
+  claim if result is :press(key, _) { keeps_to(plan, phone.presses + [key]) }
+  claim if result == :start_over {
+    not keeps_to(old plan, phone.presses) and not can_finish_in(phone.number, phone.presses, par)
+  }
 
   done = phone.presses.size
-  if done <= goal.route.size and goal.route[..done] == phone.presses { return goal.route[done..] }
-  solver.shortest_route(phone, budget: budget)
+  if not plan.starts_with(phone.presses) {
+    rest = solver.shortest_route(phone, budget: budget, sure_within: par) else return :start_over
+    proof quickest_finish_makes_a_plan(phone.number, phone.presses, rest)
+    plan = phone.presses + rest
+  }
+
+  proof rest_of_plan_is_quickest(plan, phone.number, phone.presses)
+
+  // The whole plan is accepted, so its next key is in reach.
+  proof rules.plays_each_part(phone.number, plan, done + 1)
+  :press(plan[done], plan.size - done)
 }

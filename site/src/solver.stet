@@ -1,7 +1,7 @@
 // Finds the fewest presses that complete a call, by an A* search.
 import ./keypad { Digit, Key, Keypad, Spot }
 import ./phone { Phone }
-import ./rules { State, dials, is_quickest_finish, played }
+import ./rules { State, can_finish_in, dials, is_quickest_finish, played }
 
 part proofs/solver
 
@@ -12,9 +12,15 @@ const default_budget = 200_000
 // each takes one press of Erase whatever it is.
 type Position { keypad: Keypad, finger: Spot, right_count: Int, wrong_count: Int }
 
-// Returns the presses that finish the call from here, or none if the search gave up.
-pub fn shortest_route(start: Phone, budget: Int = default_budget) -> List<Key>? {
+// Returns the presses that finish the call from here, or none if the search gave up. It goes over
+// its budget if it has to, to try every way of making the whole call in `sure_within` presses.
+pub fn shortest_route(
+  start: Phone,
+  budget: Int = default_budget,
+  sure_within: Int = 0,
+) -> List<Key>? {
   claim if result is some(route) { is_quickest_finish(start.number, start.presses, route) }
+  claim if result is none { not can_finish_in(start.number, start.presses, sure_within) }
 
   var seen = Set<Position>()
 
@@ -26,7 +32,8 @@ pub fn shortest_route(start: Phone, budget: Int = default_budget) -> List<Key>? 
   // For the proof, the visits that have been gone on from, and all that have ever waited.
   spec var tried: List<Visit> = []
   spec var found: List<Visit> = [visit_of(start)]
-  while seen.size < budget and waiting.any((_, phones) => not phones.is_empty()) {
+  while bound <= sure_within
+      or (seen.size < budget and waiting.any((_, phones) => not phones.is_empty())) {
     invariant is_filed(start, waiting, bound)
     invariant every position in seen {
       any visit in tried { visit.place == position.place() }
@@ -68,6 +75,8 @@ pub fn shortest_route(start: Phone, budget: Int = default_budget) -> List<Key>? 
     }
   }
 
+  // The bound has passed `sure_within`, and every lower total has been used up.
+  proof nothing_beats_the_bound(start, tried, bound)
   none
 }
 

@@ -32,6 +32,10 @@ expect shortest_route(dialing("80", "809")).map(route => route.size) == some(2)
 expect shortest_route(dialing("80", "80C")) == some([])
 expect shortest_route(dialing("1234567"), budget: 5) is none
 
+// The diner's par is 5.
+expect shortest_route(dialing("86"), budget: 1, sure_within: 5) == some(keys("860<C"))
+expect shortest_route(dialing("86"), budget: 1, sure_within: 4) is none
+
 test "no sequence beats the solver's" {
   (first, second) = (each(0..=9), each(0..=9))
   phone = Phone([first, second])

@@ -1,0 +1,25 @@
+// A plan and a quickest finish are the same thing, with and without the presses made so far.
+part of operator
+
+proof fn quickest_finish_makes_a_plan(number: [Digit], presses: [Key], rest: [Key]) {
+  require is_quickest_finish(number, presses, rest)
+  claim is_plan_for(presses + rest, number, presses)
+
+  prove every other: List<Key> {
+    if keeps_to(other, presses) and dials(number, other) { presses.size + rest.size <= other.size }
+  } by {
+    if keeps_to(other, presses) { prove presses + other[presses.size..] == other }
+  }
+}
+
+proof fn rest_of_plan_is_quickest(plan: List<Key>, number: [Digit], presses: [Key]) {
+  require is_plan_for(plan, number, presses) and keeps_to(plan, presses)
+  claim is_quickest_finish(number, presses, plan[presses.size..])
+
+  prove presses + plan[presses.size..] == plan
+  prove every other: List<Key> {
+    if dials(number, presses + other) { plan.size <= presses.size + other.size }
+  } by {
+    prove keeps_to(presses + other, presses)
+  }
+}
