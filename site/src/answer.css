@@ -19,7 +19,7 @@ blockquote { margin: 0; padding: 0; border: 0; color: inherit; font: italic 5.2c
 .finished { font-weight: 700 }
 .row { justify-content: center; --gap: 0.4rem }
 
-/* The card waits for the ring, and takes no clicks meanwhile, in case Call was double-clicked. */
+/* The card waits for the ring, which is `ring_time` in answer.stet. */
 @keyframes arrive {
-  0%, 65% { opacity: 0; scale: 0.9; pointer-events: none }
+  0%, 65% { opacity: 0; scale: 0.9 }
 }

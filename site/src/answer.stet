@@ -7,8 +7,19 @@ import ./number
 import ./score { Score }
 import ./stars { Stars }
 
+// The card fades in after this long (answer.css).
+const ring_time = 650ms
+
 pub view Answer() {
-  <section class="answer sheet" aria-label="Connected">
+  // The card takes no keys or clicks until the ring is over, in case Call was pressed twice.
+  var has_rung = false
+
+  task ring {
+    await sleep(ring_time)
+    @has_rung = true
+  }
+
+  <section class="answer sheet" aria-label="Connected" inert={not @has_rung}>
     <p class="eyebrow">{game.errand.name}</p>
     <blockquote>"“{game.errand.greeting}”"</blockquote>
     if game.final_score is some(earned) {
@@ -19,7 +30,7 @@ pub view Answer() {
     }
     <div class="row">
       if game.next_listing is some(next) {
-        <button class="primary" autofocus on.click={game.open(next.errand())}>
+        <button class="primary" autofocus={@has_rung} on.click={game.open(next.errand())}>
           "Next call"<Icon name={icons.arrow_right}/>
         </button>
       } else {
@@ -28,7 +39,11 @@ pub view Answer() {
       if game.final_score is some(earned) { <ChallengeButton earned={earned}/> }
     </div>
     <div class="row">
-      <button class="small" autofocus={game.next_listing is none} on.click={game.start_over()}>
+      <button
+        class="small"
+        autofocus={@has_rung and game.next_listing is none}
+        on.click={game.start_over()}
+      >
         "Dial again"
       </button>
       <button class="small" on.click={game.demonstrate()}>"Watch it in par"</button>
