@@ -40,6 +40,7 @@ These hold for every number and every sequence of presses, in calls that return.
 - A digit goes on the end of the display, and its habit moves every key as a separate description by rows and columns says. Which digit has which habit, and the page's words for it, are only tested.
 - Erase removes just the last digit, if there is one, and moves no key.
 - The call connects when Call is pressed with exactly the number on the display, and in no other way.
+- The key that you need next is Erase if the display has a wrong digit, Call if it has the whole number, and otherwise the next digit.
 
 **Par and hints**
 
@@ -58,7 +59,7 @@ These hold for every number and every sequence of presses, in calls that return.
 
 The compiler also checks that nothing on the page adds a record or asks the operator except through a try, and that only `save_score` and the sound's button write to storage.
 
-The proofs stop at the handlers in game.stet, which hold the current try, and at what the page draws.
+The proofs stop at the handlers in game.stet, which hold the current try, and at what the page draws. So they wouldn't stop a change that gave a free hint, from a copy of the try or from the puzzle's sequence, or one that made `save_score` write over the records.
 
 ## What's only tested
 

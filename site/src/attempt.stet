@@ -25,6 +25,7 @@ pub type Attempt {
   claim if @advice is some(:press(key, _)) { operator.keeps_to(@plan, @phone.presses + [key]) }
 
   // Advice is never left over from an earlier press, and a hint is never free.
+  claim every method { @phone == old @phone or @advice is none }
   claim if @advice is some(advice) { advice.is_right_for(@phone) }
   claim if @advice is some(:press(_, _)) { @dialer == :player_with_help }
 

@@ -40,6 +40,7 @@ pub fn daily_errand(date: time.Date) -> Errand {
 // Returns none if no way to dial the number was found.
 pub fn look_up(wanted: Number, today: time.Date) -> Errand? {
   claim if result is some(errand) { errand.puzzle.number == wanted }
+  claim if result is none { Puzzle.of(wanted) is none }
 
   if book.position_of(wanted) is some(position) { return book.listings[position].errand() }
   daily = daily_errand(today)

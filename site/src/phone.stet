@@ -115,6 +115,12 @@ pub fn Phone.wrong_count(self) -> Int { @display.size - @right_count() }
 
 // The key that would bring the call closer, wherever it is.
 pub fn Phone.wanted_key(self) -> Key {
+  claim match result {
+    :digit(digit) => @number.starts_with(@display) and @number.get(@display.size) == some(digit)
+    :erase => not @number.starts_with(@display)
+    :call => @display == @number
+  }
+
   if @wrong_count() > 0 { return :erase }
   :digit(@number.get(@display.size) else return :call)
 }
