@@ -146,3 +146,27 @@ test "two tabs that dial at the same time keep both records" {
   first.click("Phone book")
   expect first.texts(css(".total")) == ["6 of 54 stars"]
 }
+
+test "a tab that slept through another's record doesn't write over it" {
+  tab = open_tab("/")
+  other = `{"best":{"86":{"stars":3,"presses":5}}}`
+  tab.store(:local, "restless-telephone.records", other, is_heard: false)
+  dial(tab, "589C")
+  tab.reload()
+  tab.click("Phone book")
+  expect tab.texts(css(".total")) == ["6 of 54 stars"]
+}
+
+test "a record that couldn't be saved is reported, and is saved with the next one" {
+  tab = open_tab("/")
+  tab.set_storage_full(true)
+  dial(tab, "589C")
+  wait(1s)
+  expect tab.is_visible("Your changes couldn't be saved on this device.")
+  tab.set_storage_full(false)
+  tab.click("Next call")
+  dial(tab, "860<C")
+  tab.reload()
+  tab.click("Phone book")
+  expect tab.texts(css(".total")) == ["6 of 54 stars"]
+}

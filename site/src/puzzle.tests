@@ -27,4 +27,13 @@ test "every number of four digits has a route" {
   }
 }
 
+// Of all the numbers of seven digits, these need the longest searches, at up to 107,108 positions.
+// If the habits or the order of the search change, others may be harder.
+test "the hardest numbers have routes" {
+  set_time_limit(2m)
+  (digits, par) = each(("4392377", 19), ("9902377", 19), ("3099477", 20))
+  wanted = number.read(digits) else panic("not a number")
+  expect Puzzle.of(wanted).map(found => found.par()) == some(par)
+}
+
 test "a number of any length has a route" (number: Number) { expect Puzzle.of(number) is not none }

@@ -64,3 +64,5 @@ fn sound_chord(context: AudioContext, chord: Chord) {
 
 expect touch_tone(:digit(6)).pitches == [770.0, 1477.0]
 expect touch_tone(:digit(0)).pitches == [941.0, 1336.0]
+expect touch_tone(:digit(1)).pitches == [697.0, 1209.0]
+expect touch_tone(:digit(8)).pitches == [852.0, 1336.0]
