@@ -77,15 +77,7 @@ main { display: grid; align-items: start; gap: 1rem 2rem; padding-top: 0.5rem }
 @media (width < 46rem) {
   .room { padding-inline: 0.75rem }
   .room > header { height: 3.25rem }
-  nav { display: flex; gap: 0.4rem }
-nav button { background-color: var(--paper); box-shadow: 0 1px 2px #0003 }
-nav button:hover { color: var(--primary-text) }
-
-dialog { background: var(--paper) }
-dialog header { display: flex; flex-wrap: nowrap; align-items: center; justify-content: space-between; gap: 0.8rem; margin-bottom: 1rem }
-dialog h2 { margin: 0; font: 700 clamp(1.25rem, 5vw, 1.6rem) var(--font-heading) }
-
-.sheet { padding: 0.7rem 0.9rem }
+  .sheet { padding: 0.7rem 0.9rem }
   main { gap: 0.6rem }
   .stage { max-width: max(19rem, (100svh - 14rem) * 420 / 620) }
   .progress, .habits { order: 1 }
