@@ -15,11 +15,4 @@ proof fn quickest_finish_makes_a_plan(number: [Digit], presses: [Key], rest: [Ke
 proof fn rest_of_plan_is_quickest(plan: List<Key>, number: [Digit], presses: [Key]) {
   require is_plan_for(plan, number, presses) and keeps_to(plan, presses)
   claim is_quickest_finish(number, presses, plan[presses.size..])
-
-  prove presses + plan[presses.size..] == plan
-  prove every other: List<Key> {
-    if dials(number, presses + other) { plan.size <= presses.size + other.size }
-  } by {
-    prove keeps_to(presses + other, presses)
-  }
 }
