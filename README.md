@@ -9,6 +9,16 @@ A puzzle in a web page. You have a short number to dial, but your finger reaches
 
 It's written in Stet, whose pages are experimental. It has only been tried in Chromium, and the tools need Node 22.15 or later.
 
+## Questions for the owner
+
+The brief doesn't settle these. Each says what's built, and then the alternative.
+
+1. **Should a hint count after starting over?** It doesn't, so a player can take every hint, or watch the call in par, and then copy it for three stars. Help could be remembered for each number.
+2. **Should Erase and Call move keys?** The brief's first line says "after every press", but it gives habits only to digits, so these two move nothing. Habits for them would change the pars, and so the meaning of saved records.
+3. **May the operator give up?** They do after under a second of searching, though never on a player who can make par or has just followed a hint. Searching on would freeze the page for longer, unless it moved to the background.
+4. **Should a call in progress be kept?** A reload, the R key or a choice in the phone book drops it without asking. It could be saved, or the page could ask.
+5. **How safe must the records be?** If one is damaged, the page silently starts with none, and sets the old text aside under another key. A browser that's killed can lose the last minute's. The page could keep those that it can read, and use storage that outlasts a crash.
+
 ## How to play
 
 Dial the number on the note, and press Call. Click the keys, or type the digits, with Backspace for Erase and C for Call. Point at a lit key to see what it would do. On a touch screen, one tap looks and a second presses.
@@ -65,12 +75,12 @@ The proofs stop at the handlers in game.stet, which hold the current try, and at
 
 Several of these tests use a plain telephone, in model.tests, which shares no code with the real one. It also confirms the habits, the book's pars, and the solver's answers from partway through a call.
 
-- **That a sequence is always found.** It is for every number of two to four digits, a sample of longer ones, and a year of daily numbers. One run by hand found one for every number of five or six digits. The search has a limit, so a number of seven might be refused.
+- **That a sequence is always found.** It is for every number of two to four digits, a sample of longer ones, and a year of daily numbers. One run by hand found one for every number of five or six digits. Another, with a copy of the search in C, did for all those of seven, and the hardest needed 107,108 of the 200,000 positions that are allowed. The copy and the real search agreed exactly on the 304 hardest and 2,000 others. The gate tries the three hardest, and those runs would need repeating if the habits or the search changed.
 - **The handlers.** They have to pass each key to the current try, replace that only with a fresh one for the right errand, and save its score when it connects. Random sessions of presses, hints, restarts and reloads are compared with the plain telephone after every step, saved records included.
 - **The phone book's list.** Its pars come from the same solver as the page is built, and a test compares them with the puzzles'. Choosing the next call and the number of the day, and reading a typed number, are tested too.
-- **All that the page shows.** Page tests read back the layout, the display, the arrows, the captions and the scores. They play the whole book, and try the keyboard, touch, two tabs, broken links and small screens.
+- **All that the page shows.** Page tests read back the layout, the display, the arrows, the captions and the scores. They play the whole book, and try the keyboard, touch, a second press of Call, two tabs, full storage, broken links and small screens.
 
-Two of the touch tones' pitches are tested, but nobody has listened to the sound.
+The touch tones' seven pitches are tested. The sound has been rendered and measured once by hand, but nobody has listened to it.
 
 ## The code
 
