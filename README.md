@@ -9,16 +9,6 @@ A puzzle in a web page. You have a short number to dial, but your finger reaches
 
 It's written in Stet, whose pages are experimental. It has only been tried in Chromium, and the tools need Node 22.15 or later.
 
-## Questions for the owner
-
-The brief doesn't settle these. Each says what's built, and then the alternative.
-
-1. **Should a hint count after starting over?** It doesn't, so a player can take every hint, or watch the call in par, and then copy it for three stars. Help could be remembered for each number.
-2. **Should Erase and Call move keys?** The brief's first line says "after every press", but it gives habits only to digits, so these two move nothing. Habits for them would change the pars, and so the meaning of saved records.
-3. **May the operator give up?** They do after under a second of searching, though never on a player who can make par or has just followed a hint. Searching on would freeze the page for longer, unless it moved to the background.
-4. **Should a call in progress be kept?** A reload, the R key or a choice in the phone book drops it without asking. It could be saved, or the page could ask.
-5. **How safe must the records be?** If one is damaged, the page silently starts with none, and sets the old text aside under another key. A browser that's killed can lose the last minute's. The page could keep those that it can read, and use storage that outlasts a crash.
-
 ## How to play
 
 Dial the number on the note, and press Call. Click the keys, or type the digits, with Backspace for Erase and C for Call. Point at a lit key to see what it would do. On a touch screen, one tap looks and a second presses.
@@ -27,7 +17,7 @@ The phone book has 18 calls and a number of the day, and takes any other number 
 
 ## The rules
 
-The brief is SPEC.md. Where it's silent, these were chosen.
+The brief is SPEC.md. Where it's silent, these hold.
 
 - The keypad has twelve keys: the digits, Erase and Call. Erase and Call are moved about like the rest and have to be reached too, but they move nothing themselves.
 - Every call begins with the ordinary layout, and the finger on the 5. The finger reaches its own spot and those that touch it at a side or a corner. It stays at the spot that it pressed while the keys move.
@@ -35,8 +25,17 @@ The brief is SPEC.md. Where it's silent, these were chosen.
 - Erase takes off the last digit, and leaves the layout. There's no undo, only starting over.
 - Call connects only if the display is exactly the number. Otherwise it just moves the finger, as Erase does on an empty display.
 - Every press counts, unless it's out of reach. Par is the fewest that will do, and earns three stars. Up to four more earn two. Anything longer earns one, and so does a try that used a hint.
-- The best try at each number is kept in the browser: most stars, and then fewest presses. A reload keeps a number that you chose, but starts its call over.
-- If a hint would take too long to find, the operator tells you to start over. In the book that takes at least five presses, but on the hardest numbers of seven digits one wrong digit can do it.
+- A hint counts only in its own try. A player may take every hint, or watch the call in par, and then start over and copy it for three stars.
+- The best try at each number is kept in the browser: most stars, and then fewest presses.
+- If a hint would take too long to find, the operator gives up after under a second, and tells you to start over. That never happens to a player who can make par, or who has just followed a hint and not reloaded since. In the book it takes at least five presses, but on the hardest numbers of seven digits one wrong digit can do it.
+
+**Reloading**
+
+- A reload brings back an unfinished try: its number, presses, keys, finger and display, and whether it has had a hint. The hint itself is forgotten, and no tones are played.
+- Each tab keeps its own try. A link in a new tab starts fresh, and so does an address that names another number.
+- A connected call, or one that the operator is showing, isn't kept. Nor is a call that the page has opened and the player hasn't touched. A reload then opens the address's number, or else the first call in the book that hasn't been made.
+- Start over, R, Next call and a choice in the phone book drop the try without asking, and a reload doesn't bring it back.
+- If the kept try can't be read, has a press that the telephone would refuse, or would connect, the call starts fresh. If a try can't be saved, play goes on, and a reload starts fresh.
 
 ## What's proved
 
