@@ -1,6 +1,11 @@
 // Saved records that have been damaged.
+import json
+import random
 import test_tabs { BrowserTab, css, open_blank_tab }
+import ./book
 import ./helpers { dial, note }
+import ./number
+import ./score { Records, Score }
 
 with test_tabs
 
@@ -48,3 +53,50 @@ test "text that can't be read at all leaves no records, and a notice" {
 }
 
 test "a first visit has no notice" { expect not open_with(none).is_visible(notice) }
+
+const damaged_scores: List<Text> = [
+  `{"stars":0,"presses":5}`,
+  `{"stars":4,"presses":5}`,
+  `{"stars":2,"presses":-1}`,
+  `{"stars":2.5,"presses":5}`,
+  `{"stars":"3","presses":5}`,
+  `{"stars":3,"presses":1e999}`,
+  `{"stars":3,"presses":99999999999999999999}`,
+  `{"stars":3}`,
+  `{"stars":3,"stars":1,"presses":5}`,
+  `{}`,
+  "null",
+  "3",
+  `"\ud800"`,
+  "[".repeat(200) + "]".repeat(200),
+]
+
+// A number may have a good record, a damaged one, both or neither, and they come in any order.
+test "a record that can be read is shown and saved again, whatever is beside it" {
+  set_time_limit(2m)
+  seed = each(0..28)
+  var rng = random.new(seed), entries = List<Text>(), good = Map<Text, Score>()
+  damaged = damaged_scores[seed % damaged_scores.size]
+  for listing in book.listings[1..] {
+    name = number.written(listing.number)
+    if rng.below(2) == 0 {
+      good[name] = Score { stars: 1 + rng.below(3), presses: 30 + rng.below(100) }
+      entries.push("\"{name}\":{json.encode(good[name])}")
+    }
+
+    is_damaged = if seed < damaged_scores.size { name == "747" } else { rng.below(3) == 0 }
+    if is_damaged { entries.push("\"{name}\":{damaged}") }
+  }
+
+  rng.shuffle(edit entries)
+  tab = open_with(`{"best":{` + entries.join(",") + "}}")
+  expect total(tab) == "{good.values().sum(score => score.stars)} of 54 stars"
+  expect tab.is_visible(notice)
+
+  dial(tab, "589C")
+  good["589"] = Score { stars: 3, presses: 4 }
+  saved = json.decode<Records>(tab.stored(:local, records_key) else "")
+  for listing in book.listings {
+    expect saved.get(listing.number) == good.get(number.written(listing.number))
+  }
+}
