@@ -47,6 +47,14 @@ body {
 h1 { margin: 0; font-size: clamp(1rem, 5.2vw, 1.9rem); white-space: nowrap }
 h1 em { display: inline-block; rotate: -4deg; color: var(--primary-text) }
 
+.notice { margin: 0; padding: 0.35rem 0.7rem }
+
+/* Where there's no room for both, the notice takes the title's place, so that nothing else moves. */
+@media (width < 68rem) {
+  h1:has(+ .notice) { position: absolute; opacity: 0; pointer-events: none }
+  .notice { padding-block: 0.2rem; font-size: 0.8rem; line-height: 1.2 }
+}
+
 nav { display: flex; gap: 0.4rem }
 nav button { background-color: var(--paper); box-shadow: 0 1px 2px #0003 }
 nav button:hover { color: var(--primary-text) }

@@ -74,6 +74,9 @@ view Header() {
 
   <header>
     <h1>"The " <em>"Restless"</em> " Telephone"</h1>
+    if game.are_records_damaged {
+      <p class="notice alert warning" role="alert">"Some of your saved stars couldn't be read."</p>
+    }
     <nav>
       <button aria-label="Phone book" on.click={@overlay = :book}>
         <Icon name={icons.book_user}/><span class="wide-only">"Phone book"</span>

@@ -1,4 +1,5 @@
 // The call that's being made, and the player's records.
+import json
 import locale
 import router
 import storage
@@ -13,9 +14,14 @@ import ./score { Records }
 import ./sound
 
 const demonstration_pace = 1200ms
+const records_key = "restless-telephone.records"
 
-live saved = storage.slot("restless-telephone.records", Records())
+live saved = storage.slot(records_key, Records(), from_text: score.salvage)
 pub live records = @saved.value
+
+// This slot reads the same text all or nothing, which tells whether any of it was left out.
+live saved_whole = storage.slot(records_key, Records())
+pub live are_records_damaged = @saved_whole.is_unreadable
 
 var current =
   Attempt(linked_errand() else (book.next_listing(@records) else book.listings[0]).errand())
@@ -78,6 +84,16 @@ pub action demonstrate() {
 }
 
 fn save_score() {
+  mend_records()
   finished = copy @current
   @saved.change(it => finished.add_score_to(edit it))
+}
+
+// The slot wouldn't do this. It sets aside only text that it can't read at all, and writes nothing
+// for a try that beats no record.
+fn mend_records() {
+  text = Storage.get(:local, records_key) else return
+  if json.try_decode<Records>(text) is not none { return }
+  _ = Storage.set(:local, "{records_key}.unread", text)
+  _ = Storage.set(:local, records_key, json.encode(score.salvage(text) else Records()))
 }

@@ -1,7 +1,7 @@
 // Saved records that have been damaged.
 import json
 import random
-import test_tabs { BrowserTab, css, open_blank_tab }
+import test_tabs { BrowserTab, css, open_blank_tab, open_tab }
 import ./book
 import ./helpers { dial, note }
 import ./number
@@ -99,4 +99,40 @@ test "a record that can be read is shown and saved again, whatever is beside it"
   for listing in book.listings {
     expect saved.get(listing.number) == good.get(number.written(listing.number))
   }
+}
+
+test "a call that beats no record still saves the good ones, and ends the notice in every tab" {
+  (tab, other) = (open_with(nine_stars_for_the_diner), open_tab("/"))
+  tab.visit("/?dial=589")
+  expect other.is_visible(notice)
+  dial(tab, "580<C9C")
+  expect not tab.is_visible(notice) and not other.is_visible(notice)
+  tab.reload()
+  expect not tab.is_visible(notice) and total(tab) == "5 of 54 stars"
+}
+
+test "a tab that slept through the damage keeps the good records too" {
+  tab = open_with(none)
+  tab.store(:local, records_key, nine_stars_for_the_diner, is_heard: false)
+  dial(tab, "589C")
+  expect total(tab) == "5 of 54 stars"
+  expect tab.stored(:local, "{records_key}.unread") == some(nine_stars_for_the_diner)
+}
+
+test "a save that fails leaves the notice, and the next one sets the old text aside" {
+  tab = open_with(nine_stars_for_the_diner)
+  tab.set_storage_full(true)
+  dial(tab, "860<C")
+  expect tab.is_visible(notice) and total(tab) == "8 of 54 stars"
+  tab.set_storage_full(false)
+  tab.press("r")
+  dial(tab, "860<C")
+  expect not tab.is_visible(notice) and total(tab) == "8 of 54 stars"
+  expect tab.stored(:local, "{records_key}.unread") == some(nine_stars_for_the_diner)
+}
+
+test "a number that's been saved twice keeps its better record" {
+  (better, worse) = (`"86":{"stars":3,"presses":5}`, `"86":{"stars":1,"presses":5}`)
+  both = each("{better},{worse}", "{worse},{better}")
+  expect total(open_with(`{"best":{` + both + "}}")) == "3 of 54 stars"
 }

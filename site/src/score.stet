@@ -42,11 +42,48 @@ pub fn Records.add(edit self, dialed: Number, score: Score) {
   // Playing again never costs the player a record, for this number or any other.
   claim every name, before in old @best { @best.get(name) is some(now) and is_as_good(now, before) }
 
-  if @get(dialed) is some(best) and (best.stars, score.presses) >= (score.stars, best.presses) {
+  @keep_better(number.written(dialed), score)
+}
+
+fn Records.keep_better(edit self, name: Str, score: Score) {
+  if @best.get(name) is some(best) and (best.stars, score.presses) >= (score.stars, best.presses) {
     return
   }
 
-  @best[number.written(dialed)] = score
+  @best[name] = score
+}
+
+// Reads saved records, and leaves out any that are damaged. Returns none if the text isn't JSON, or
+// has no records in it to tell apart.
+pub fn salvage(text: Str) -> Records? {
+  if json.try_decode<Records>(text) is some(whole) { return whole }
+  lenient = json.Options { allow_duplicates: true, keep_deeper_raw: true }
+  doc = json.parse_with(text, lenient) catch _ { return none }
+  members = try doc.at("best").as_object()
+  gather(members.map(it => Entry { name: it.name, score: json.try_decode<Score>(it.value.json()) }))
+}
+
+// A saved record. Its score is none if that can't be read.
+data Entry { name: Text, score: Score? }
+
+fn gather(entries: [Entry]) -> Records {
+  // A record that can be read is never lost because another can't, and none is made up.
+  claim every entry in entries {
+    if entry.score is some(score) {
+      result.best.get(entry.name) is some(kept) and is_as_good(kept, score)
+    }
+  }
+
+  claim every name, kept in result.best {
+    any entry in entries { entry.name == name and entry.score == some(kept) }
+  }
+
+  var records = Records()
+  for entry in entries {
+    if entry.score is some(score) { records.keep_better(entry.name, score) }
+  }
+
+  records
 }
 
 pub spec fn is_as_good(score: Score, other: Score) -> Bool {
