@@ -1,10 +1,11 @@
 // One try at an errand, from a fresh start until it connects or is given up.
+import json { Json }
 import ./book { Errand }
 import ./keypad { Key }
 import ./number { Number }
 import ./operator { Advice }
 import ./phone { Outcome, Phone }
-import ./rules { can_finish_in, is_quickest_finish }
+import ./rules { can_finish_in, is_quickest_finish, played }
 import ./score { Records, Score }
 
 pub type Dialer = player | player_with_help | operator
@@ -134,6 +135,59 @@ fn follow_hint_and_ask_again(call: Attempt) -> Attempt? {
   _ = next.press(key)
   next.ask_operator()
   next
+}
+
+// What a tab keeps of an unfinished try. The presses are played again to get the rest.
+pub data Kept { number: Number, presses: List<Key>, had_hint: Bool }
+pub Kept is Json { is_saved = true }
+
+// Returns none for a connected call, or the operator's.
+pub fn Attempt.kept(self) -> Kept? {
+  claim (result is none) == (@phone.is_connected or @dialer == :operator)
+
+  if not @is_players_turn() { return none }
+  Kept { number: @phone.number, presses: @phone.presses, had_hint: @dialer == :player_with_help }
+}
+
+// Returns none unless this is an unfinished try at the errand's number.
+pub fn Attempt.resume(errand: Errand, kept: Kept) -> Attempt? {
+  spec is_unfinished = played(kept.number, kept.presses) is some(end) and not end.is_connected
+  claim (result is not none) == (kept.number == errand.puzzle.number and is_unfinished)
+  claim if result is some(call) {
+    call.errand == errand
+      and call.phone.presses == kept.presses
+      and call.dialer == (if kept.had_hint { :player_with_help } else { :player })
+  }
+
+  if kept.number != errand.puzzle.number { return none }
+  var call = Attempt(errand)
+  for at, key in kept.presses {
+    invariant call.errand == errand and call.dialer == :player
+    invariant call.phone.presses == kept.presses[..at]
+
+    if not call.phone.can_press(key) {
+      proof rules.plays_each_part(kept.number, kept.presses, at + 1)
+      return none
+    }
+
+    _ = call.press(key)
+  }
+
+  if call.phone.is_connected { return none }
+  if kept.had_hint { call.dialer = :player_with_help }
+  call
+}
+
+// A reload never changes an unfinished try's telephone, lowers its count or forgets its hint.
+pub proof fn outlasts_a_reload(call: Attempt) {
+  claim if not call.phone.is_connected and call.dialer != :operator {
+    after_a_reload(call) is some(back) and back.phone == call.phone and back.dialer == call.dialer
+  }
+}
+
+// Only that claim calls this.
+fn after_a_reload(call: Attempt) -> Attempt? {
+  Attempt.resume(call.errand, try json.try_decode<Kept>(json.encode(try call.kept())))
 }
 
 // Only a call that the player connected has a score.

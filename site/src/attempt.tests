@@ -86,3 +86,28 @@ test "the operator and the player never press for each other" {
 
   expect shown.phone.is_connected and shown.score() is none and shown.show_next_press() is none
 }
+
+test "a kept try comes back with its telephone and its hint counted, but not the hint itself" {
+  had_hint = each(false, true)
+  var call = calling_grandma("580<C")
+  if had_hint { call.ask_operator() }
+  var back = after_a_reload(call) else panic("not kept")
+  expect back.phone == call.phone and back.advice is none
+  for key in keys("9C") { _ = back.press(key) }
+  expect back.score() == some(Score { stars: if had_hint { 1 } else { 2 }, presses: 7 })
+}
+
+test "neither a connected call nor the operator's is kept" {
+  call = calling_grandma("589C")
+  expect call.kept() is none and Attempt.by_operator(call.errand).kept() is none
+}
+
+test "only an unfinished try at the same number is resumed" {
+  errand = book.listings[0].errand()
+  kept = Kept { number: [5, 8, 9], presses: keys("589"), had_hint: false }
+  expect Attempt.resume(errand, kept) is not none
+  expect Attempt.resume(errand, Kept { ..kept, number: [8, 6] }) is none
+  for presses in ["0", "19", "195", "589C", "589C5"] {
+    expect Attempt.resume(errand, Kept { ..kept, presses: keys(presses) }) is none
+  }
+}

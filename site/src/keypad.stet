@@ -1,4 +1,5 @@
 // The twelve keys, and the grid that they move around in.
+import json { Json }
 
 pub const columns = 3
 pub const rows = 4
@@ -6,6 +7,7 @@ pub const spot_count = columns * rows
 
 pub type Digit = Int where 0 <= it <= 9
 pub type Key = digit(Digit) | erase | call
+pub Key is Json
 
 // A place in the grid. They're numbered in reading order, from the top left.
 pub type Spot = Int where 0 <= it < spot_count
