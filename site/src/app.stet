@@ -23,9 +23,9 @@ import ./telephone { Telephone }
 
 const config = site.Config { base: "./" }
 
-// A record comes only from an attempt, and nothing else is saved but the choice of sound.
+// A record comes only from an attempt, and nothing else is saved but the tab's try and the sound.
 claim never uses score.Records.add except [attempt.Attempt.add_score_to]
-claim never uses Storage.set except [game.save_score, sound.toggle]
+claim never uses Storage.set except [game.save_score, game.keep_try, sound.toggle]
 
 // Only an attempt asks the operator, so that the hint is counted.
 claim never uses operator.advise except [attempt.Attempt.ask_operator]

@@ -5,7 +5,7 @@ import router
 import storage
 import time
 import widgets/toasts
-import ./attempt { Attempt, Press }
+import ./attempt { Attempt, Kept, Press }
 import ./book { Errand }
 import ./directory
 import ./keypad { Key }
@@ -15,6 +15,7 @@ import ./sound
 
 const demonstration_pace = 1200ms
 const records_key = "restless-telephone.records"
+const try_key = "restless-telephone.try"
 
 live saved = storage.slot(records_key, Records(), from_text: score.salvage)
 pub live records = @saved.value
@@ -23,8 +24,7 @@ pub live records = @saved.value
 live saved_whole = storage.slot(records_key, Records())
 pub live are_records_damaged = @saved_whole.is_unreadable
 
-var current =
-  Attempt(linked_errand() else (book.next_listing(@records) else book.listings[0]).errand())
+var current = opening_attempt(@records)
 
 pub live errand = @current.errand
 pub live phone = @current.phone
@@ -45,6 +45,40 @@ fn linked_errand() -> Errand? {
   directory.look_up(try number.read(try router.query("dial")), today())
 }
 
+fn opening_attempt(records: Records) -> Attempt {
+  claim never uses sound.play
+
+  kept = kept_try()
+  chosen = linked_errand()
+    else kept_errand(kept)
+    else (book.next_listing(records) else book.listings[0]).errand()
+
+  if kept is some(found) and Attempt.resume(chosen, found) is some(resumed) { return resumed }
+  Attempt(chosen)
+}
+
+fn kept_errand(kept: Kept?) -> Errand? { directory.look_up(try kept?.number, today()) }
+
+fn kept_try() -> Kept? { json.try_decode<Kept>(try Storage.get(:session, try_key)) }
+
+// This follows every change to the current try. If it can't be saved, the older copy has to go, or
+// a reload would take back presses or a hint, or bring back a try that's been dropped.
+fn keep_try() {
+  if @current.kept() is some(kept) and Storage.set(:session, try_key, json.encode(kept)) { return }
+  _ = Storage.set(:session, try_key, none)
+}
+
+// The tab's other pages share its one kept try, which has to be that of the page that's showing.
+task replace_another_pages_try {
+  if Storage.get(:session, try_key) is not none { keep_try() }
+  loop {
+    // Back can show this page again just as it was left, without loading it.
+    await Window.wait_for(["pagehide"])
+    await Window.wait_for(["pageshow"])
+    keep_try()
+  }
+}
+
 task report_broken_link {
   asked = router.query("dial") else return
   if number.read(asked) != some(@phone.number) {
@@ -56,26 +90,33 @@ pub fn open(take chosen: Errand) {
   router.replace("?dial={number.written(chosen.puzzle.number)}")
   demonstrate.stop()
   @current = Attempt(chosen)
+  keep_try()
 }
 
 pub fn start_over() {
   demonstrate.stop()
   @current = Attempt(@errand)
+  keep_try()
 }
 
 pub fn press(key: Key) {
   made = @current.press(key) else return
+  keep_try()
   sound.play(made.key, made.outcome)
   if made.outcome == :connected { save_score() }
 }
 
-pub fn ask_operator() { @current.ask_operator() }
+pub fn ask_operator() {
+  @current.ask_operator()
+  keep_try()
+}
 
 // The operator dials the number's checked sequence, slowly enough to follow.
 pub action demonstrate() {
   restart if running
 
   @current = Attempt.by_operator(@errand)
+  keep_try()
   while not @phone.is_connected {
     await sleep(demonstration_pace)
     made = @current.show_next_press() else return

@@ -1,6 +1,13 @@
 // Steps and questions that the page tests share.
-import test_tabs { BrowserTab, css }
+import test_tabs { BrowserTab, css, open_blank_tab }
 import ./phone { keys }
+
+// A tab with no page yet. With the sound off the simulated browser will do, and that's quicker.
+pub fn quiet_tab() -> BrowserTab {
+  tab = open_blank_tab()
+  tab.store(:local, "restless-telephone.muted", "true")
+  tab
+}
 
 // Clicks keys such as "52<C", where < is Erase and C is Call.
 pub fn dial(tab: BrowserTab, presses: Str) {

@@ -1,9 +1,9 @@
 // Saved records that have been damaged.
 import json
 import random
-import test_tabs { BrowserTab, css, open_blank_tab, open_tab }
+import test_tabs { BrowserTab, css, open_tab }
 import ./book
-import ./helpers { dial, note }
+import ./helpers { dial, note, quiet_tab }
 import ./number
 import ./score { Records, Score }
 
@@ -15,10 +15,8 @@ const notice = "Some of your saved stars couldn't be read."
 const nine_stars_for_the_diner = `{"best":{"589":{"stars":3,"presses":4},`
   + `"86":{"stars":9,"presses":5},"24":{"stars":2,"presses":9}}}`
 
-// With the sound off, the simulated browser will do, and that's much quicker.
 fn open_with(saved: Str?) -> BrowserTab {
-  tab = open_blank_tab()
-  tab.store(:local, "restless-telephone.muted", "true")
+  tab = quiet_tab()
   tab.store(:local, records_key, saved)
   tab.visit("/")
   tab

@@ -95,7 +95,7 @@ fn Session.take_step(edit self, tab: BrowserTab, step: Step) {
     }
     :reload => {
       tab.reload()
-      @start(@callee)
+      if not is_players_turn { @start(@callee) }
     }
     :watch if @phone.is_connected => {
       wait(1s)
@@ -160,7 +160,7 @@ test "neither a hint nor the operator's call carries over to another try" {
   session = play([
     :ask, :press(0), :finish, :watch, :press(4), :ask, :pause, :reload, :open(:diner), :ask,
     :press(7), :start_over, :press(4), :finish, :watch, :open(:grandma), :pause, :ask, :reload,
-    :finish,
+    :start_over, :reload, :finish,
   ])
   expect session.best.get("589") == some(Best { stars: 3, presses: 4 })
   expect session.best.get("86")?.stars == some(2)

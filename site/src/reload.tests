@@ -1,0 +1,146 @@
+// The try that a tab keeps across a reload.
+import test_tabs { BrowserTab, css, wait }
+import ./helpers { dial, display, layout, note, quiet_tab, stars_won, tally }
+
+with test_tabs
+
+const try_key = "restless-telephone.try"
+
+fn open(address: Str) -> BrowserTab {
+  tab = quiet_tab()
+  tab.visit(address)
+  tab
+}
+
+fn expect_fresh(tab: BrowserTab, number: Str) {
+  expect note(tab)[2] == number and display(tab) == "" and tally(tab)[0] == "0"
+  expect layout(tab) == "1 2 3 4 5 6 7 8 9 Erase 0 Call"
+}
+
+test "a reload brings back an unfinished try, but not a connected one" {
+  tab = open("/?dial=747")
+  dial(tab, "7458")
+  tab.reload()
+  expect display(tab) == "74[58]" and tally(tab)[0] == "4"
+  expect tab.texts(css(".trail > :not(.unused)")) == ["7", "4", "5", "8"]
+  expect layout(tab) == "1 5 2 4 8 3 6 Call 7 0 Erase 9"
+  expect tab.name_of(css(".spots [aria-current]")) == "Call"
+  dial(tab, "<<7C")
+  expect tally(tab)[0] == "8" and stars_won(tab) == 3
+  tab.reload()
+  expect_fresh(tab, "747")
+  expect tally(tab)[2] == "8"
+}
+
+test "a hint stays counted after a reload, until the player starts over" {
+  tab = open(each("/", "/?dial=589"))
+  tab.click("Ask the operator")
+  tab.reload()
+  dial(tab, "589C")
+  expect stars_won(tab) == 1
+  wait(1s)
+  tab.click("Dial again")
+  tab.click("Ask the operator")
+  dial(tab, "5")
+  tab.click("Start over")
+  tab.reload()
+  expect_fresh(tab, "589")
+  dial(tab, "589C")
+  expect stars_won(tab) == 3
+}
+
+test "each tab keeps its own try" {
+  first = open("/?dial=747")
+  dial(first, "74")
+  second = open("/?dial=747")
+  expect_fresh(second, "747")
+  dial(second, "4")
+  first.reload()
+  second.reload()
+  expect display(first) == "74" and tally(first)[0] == "2"
+  expect display(second) == "[4]" and tally(second)[0] == "1"
+}
+
+test "a try keeps its number when the address has none, though another tab has made that call" {
+  tab = open(each("/", "/?dial=nonsense"))
+  dial(tab, "58")
+  dial(open("/"), "589C")
+  tab.reload()
+  expect note(tab)[2] == "589" and display(tab) == "58"
+
+  // Once it has connected, a reload moves on to the next call.
+  dial(tab, "9C")
+  tab.reload()
+  expect_fresh(tab, "86")
+}
+
+test "an address that names another number starts fresh, and drops the try" {
+  tab = open("/?dial=747")
+  dial(tab, "74")
+  tab.visit("/?dial=589")
+  expect_fresh(tab, "589")
+  tab.visit("/?dial=747")
+  expect_fresh(tab, "747")
+}
+
+test "a page that Back shows again keeps its own try" {
+  tab = open("/?dial=747")
+  dial(tab, "74")
+  tab.fire_event(css(".room"), "pagehide")
+  tab.store(:session, try_key, `{"number":[8,6],"presses":[],"had_hint":false}`)
+  tab.fire_event(css(".room"), "pageshow")
+  tab.reload()
+  expect display(tab) == "74"
+}
+
+test "a try that R or the phone book has dropped doesn't come back" {
+  tab = open("/?dial=747")
+  dial(tab, "74")
+  if each(false, true) {
+    tab.press("r")
+  } else {
+    tab.click("Phone book")
+    tab.click(css(".entry b", text: "The airport"))
+  }
+
+  tab.reload()
+  expect_fresh(tab, "747")
+}
+
+test "a kept try that can't be read, or couldn't have been played, starts fresh" {
+  tab = open("/?dial=747")
+  dial(tab, "14")
+  kept = tab.stored(:session, try_key) else ""
+  altered = each(
+    kept.replace(`"digit":4`, `"digit":9`),
+    kept.replace(`"digit":4`, `"digit":10`),
+    kept.replace("[7,4,7]", "[7]"),
+    kept.replace(`,"had_hint":false`, ""),
+    kept[..20],
+  )
+
+  expect altered != kept
+  tab.store(:session, try_key, altered)
+  tab.reload()
+  expect_fresh(tab, "747")
+}
+
+test "play goes on when the try can't be saved, and no older copy of it comes back" {
+  tab = open("/?dial=747")
+  dial(tab, "74")
+  tab.set_storage_full(true)
+  dial(tab, "58")
+  expect display(tab) == "74[58]"
+  tab.reload()
+  expect_fresh(tab, "747")
+}
+
+test "a try of a thousand presses comes back" {
+  tab = open("/?dial=747")
+  presses = List.filled(1000, `{"digit":5}`).join(",")
+  tab.store(:session, try_key, `{"number":[7,4,7],"had_hint":false,"presses":[` + presses + "]}")
+  tab.reload()
+  dial(tab, "4")
+  tab.reload()
+  expect tally(tab)[0] == "1001" and display(tab) == "[5555555554]"
+}
