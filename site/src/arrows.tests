@@ -93,3 +93,37 @@ test "on a new call, each lit key's arrows show its moves, and leave every digit
 
   expect crossing == []
 }
+
+// The 0 can trade places with a key at any spot, so there may be an arrow between any two.
+test "every arrow goes from its key to its place, and is clear of any label at any spot" {
+  set_time_limit(2m)
+  tab = open_still_page()
+  (width, height) = each((1280, 800), (360, 640), (844, 390))
+  tab.resize(width, height)
+  measured = label_boxes(tab)
+  var labels = List<BoundingBox>()
+
+  // The 8 is as wide as any digit, and Erase is the longer word.
+  for home in [7, 9] {
+    for spot in 0..12 {
+      (box, from, to) = (measured[home], center_of(home), center_of(spot))
+      labels.push(BoundingBox { ..box, x: box.x + to.x - from.x, y: box.y + to.y - from.y })
+    }
+  }
+
+  for from in 0..12 {
+    for to in 0..12 {
+      if from == to { continue }
+      path = arrow_path(from, to)
+      expect not hides_a_label(path, labels)
+      (shaft, some(head)) = path.cut_last('M') else panic("no head")
+      line = points_on(shaft.trim())
+      expect is_on_cap(line[0], from) and is_on_cap(line[line.size - 1], to)
+      expect points_on("M{head}").has(line[line.size - 1])
+    }
+  }
+}
+
+fn is_on_cap(point: Point, spot: Spot) -> Bool {
+  (point.x - center_of(spot).x).abs() < 43.0 and (point.y - center_of(spot).y).abs() < 38.0
+}
