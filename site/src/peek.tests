@@ -27,7 +27,7 @@ test "pointing at a key shows what it would do, without pressing it" {
   tab = open_tab("/")
   tab.hover(button_for("4"))
   expect arrows(tab) == ["0 to 3", "3 to 6", "6 to 9", "9 to 0"]
-  expect tab.attribute(css(".arrow[data-move='0 to 3']"), "d")?.starts_with("M50.0,70.0 ") == true
+  expect tab.attribute(css(".arrow[data-move='0 to 3']"), "d")?.starts_with("M64.0,72.0 ") == true
   expect miniature(tab) == "Erase 2 3 1 5 6 4 8 9 7 0 Call"
   expect tab.texts(css(".miniature > :not(.far)")) == ["", "2", "1", "5", "4", "8"]
   expect tab.texts(css(".miniature .finger")) == ["1"]
