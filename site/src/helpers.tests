@@ -25,6 +25,13 @@ pub fn layout(tab: BrowserTab) -> Text {
   List.filled_by(12, i => tab.name_of(css(".spots :nth-child({i + 1})"))).join(" ")
 }
 
+// The same for the look-ahead picture.
+pub fn miniature(tab: BrowserTab) -> Text {
+  List
+    .filled_by(12, i => tab.attribute(css(".miniature > :nth-child({i + 1})"), "data-key") else "")
+    .join(" ")
+}
+
 // The presses so far, par and the player's best.
 pub fn tally(tab: BrowserTab) -> List<Text> { tab.texts(css(".progress dd")) }
 

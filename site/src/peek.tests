@@ -1,5 +1,5 @@
 import test_tabs { BrowserTab, css, open_blank_tab, open_tab }
-import ./helpers { button_for, caption, dial, display, tally }
+import ./helpers { button_for, caption, dial, display, miniature, tally }
 
 with test_tabs
 
@@ -8,12 +8,6 @@ fn arrows(tab: BrowserTab) -> List<Text> {
     tab.count(css(".keys .arrow")),
     i => tab.attribute(css(".keys .arrows > :nth-child({i + 2})"), "data-move") else "",
   )
-}
-
-fn miniature(tab: BrowserTab) -> Text {
-  List
-    .filled_by(12, i => tab.attribute(css(".miniature > :nth-child({i + 1})"), "data-key") else "")
-    .join(" ")
 }
 
 fn open_touch_tab() -> BrowserTab {
