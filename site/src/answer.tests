@@ -1,7 +1,5 @@
 import test_tabs { BrowserTab, css, open_tab, wait }
-import ./book
-import ./helpers { button_for, dial, note, stars_won, tally }
-import ./number
+import ./helpers { button_for, dial, finish_the_book, note, stars_won, tally }
 
 with test_tabs
 
@@ -12,14 +10,6 @@ test "pressing Enter twice on Call doesn't skip the answer" {
   tab.press("enter")
   wait(1s)
   expect note(tab)[1] == "Grandma" and stars_won(tab) == 3
-}
-
-fn finish_the_book(tab: BrowserTab) {
-  scores = book.listings.map(
-    listing => "\"{number.written(listing.number)}\": " + `{"stars": 1, "presses": 99}`
-  )
-
-  tab.store(:local, "restless-telephone.records", `{"best": {` + scores.join(", ") + "}}")
 }
 
 // This clicks the place, whether or not the button is ready for it.

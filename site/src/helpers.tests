@@ -1,5 +1,7 @@
 // Steps and questions that the page tests share.
 import test_tabs { BrowserTab, css, open_blank_tab }
+import ./book
+import ./number
 import ./phone { keys }
 
 // A tab with no page yet. With the sound off the simulated browser will do, and that's quicker.
@@ -7,6 +9,14 @@ pub fn quiet_tab() -> BrowserTab {
   tab = open_blank_tab()
   tab.store(:local, "restless-telephone.muted", "true")
   tab
+}
+
+pub fn finish_the_book(tab: BrowserTab) {
+  scores = book.listings.map(
+    listing => "\"{number.written(listing.number)}\": " + `{"stars": 1, "presses": 99}`
+  )
+
+  tab.store(:local, "restless-telephone.records", `{"best": {` + scores.join(", ") + "}}")
 }
 
 // Clicks keys such as "52<C", where < is Erase and C is Call.

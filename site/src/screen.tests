@@ -1,6 +1,16 @@
 // The whole game has to be on a phone's screen at once.
-import test_tabs { BoundingBox, BrowserTab, css }
-import ./helpers { button_for, caption, miniature, quiet_tab }
+import json
+import random
+import test_tabs { BoundingBox, BrowserTab, css, wait }
+import time
+import ./attempt { Kept }
+import ./book
+import ./directory
+import ./helpers { button_for, caption, finish_the_book, miniature, quiet_tab, tally }
+import ./keypad { Key }
+import ./number
+import ./phone { keys }
+import ./puzzle { Puzzle }
 
 with test_tabs
 
@@ -51,8 +61,8 @@ fn expect_to_fit(tab: BrowserTab, screen: Screen) {
     expect tab.bounding_boxes(css(".answer > *, .answer button")).all(part => holds(card, part))
   } else {
     // Both the button and the cap that's drawn under it are big enough for a finger.
-    keys = key_boxes(tab) + tab.bounding_boxes(css(".cap .halo"))
-    expect keys.size == 24 and keys.all(key => key.width >= 44.0 and key.height >= 44.0)
+    boxes = key_boxes(tab) + tab.bounding_boxes(css(".cap .halo"))
+    expect boxes.size == 24 and boxes.all(key => key.width >= 44.0 and key.height >= 44.0)
   }
 }
 
@@ -69,5 +79,88 @@ test "a hint, and then a look ahead, are on the screen with the rest of the game
   tab.tap(button_for("5"))
   expect key_boxes(tab) == before and caption(tab)[1].ends_with("Tap again to press.")
   expect miniature(tab) == "1 Erase 2 4 5 3 7 8 6 0 Call 9"
+  expect_to_fit(tab, screen)
+}
+
+// A kept try is the quick way to the middle of a long one.
+fn jump_to(tab: BrowserTab, kept: Kept) {
+  tab.store(:session, "restless-telephone.try", json.encode(kept))
+  tab.visit("/?dial={number.written(kept.number)}")
+  expect tally(tab)[0] == "{kept.presses.size}"
+}
+
+// A stranger whose number and greeting are both as long as any.
+fn wordy_stranger() -> Puzzle { Puzzle.of([1, 0, 0, 0, 0, 0, 3]) else panic("no route") }
+
+test "every call fits, before and after it connects" {
+  set_time_limit(4m)
+  screen = each(Screen.all)
+  tab = open_on(screen, "/")
+  daily =
+    directory.daily_errand(time.date(time.parse("2027-03-01T09:00:00Z") else panic("no date")))
+  for puzzle in book.errands().map(errand => errand.puzzle) + [daily.puzzle, wordy_stranger()] {
+    all_but_call = puzzle.route[..puzzle.route.size - 1]
+    jump_to(tab, Kept { number: puzzle.number, presses: all_but_call, had_hint: true })
+    expect_to_fit(tab, screen)
+    tab.press("c")
+    expect tab.count(css(".answer")) == 1
+    expect_to_fit(tab, screen)
+  }
+}
+
+test "the card fits once the book is finished, and so does the operator's call" {
+  set_time_limit(2m)
+  screen = each(Screen.all)
+  tab = open_on(screen, "/")
+  finish_the_book(tab)
+  puzzle = wordy_stranger()
+  all_but_call = puzzle.route[..puzzle.route.size - 1]
+  jump_to(tab, Kept { number: puzzle.number, presses: all_but_call, had_hint: true })
+  tab.press("c")
+  wait(1s)
+  expect tab.is_visible("You’ve called everyone in the book!")
+  expect_to_fit(tab, screen)
+  tab.tap("Watch it in par")
+  expect_to_fit(tab, screen)
+  wait(30s)
+  expect tab.has_text(css(".answer"), "The operator took")
+  expect_to_fit(tab, screen)
+}
+
+test "a try of any length fits, beside the notice, and its keypad never shifts" {
+  set_time_limit(4m)
+  (screen, length) = (each(Screen.all), each(0, 1200))
+  tab = open_on(screen, "/")
+  tab.store(:local, "restless-telephone.records", "damaged")
+  jump_to(tab, Kept {
+    number: [8, 6, 7, 5, 3, 0, 9],
+    presses: keys("5".repeat(length)),
+    had_hint: false,
+  })
+
+  expect tab.is_visible(css(".notice"))
+  before = key_boxes(tab)
+  tab.tap("Ask the operator")
+  var rng = random.new(length + Int(screen))
+  for _ in 0..8 {
+    key = css(".spots :nth-child({1 + rng.below(12)})")
+    for _ in 0..2 {
+      expect_to_fit(tab, screen)
+      tab.tap(key)
+      expect key_boxes(tab) == before
+    }
+  }
+}
+
+test "the longest captions fit" {
+  set_time_limit(2m)
+  screen = each(Screen.all)
+  tab = open_on(screen, "/?dial=8675309")
+  for key in ["5", "backspace", "backspace"] { tab.press(key) }
+  expect caption(tab)[0] == "Nothing to erase, but it’s somewhere to put a finger."
+  expect_to_fit(tab, screen)
+  tab.press("7")
+  tab.tap(button_for("Erase"))
+  expect caption(tab)[0] == "Erase takes off a digit, and moves no keys."
   expect_to_fit(tab, screen)
 }
