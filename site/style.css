@@ -50,7 +50,7 @@ h1 em { display: inline-block; rotate: -4deg; color: var(--primary-text) }
 .notice { margin: 0; padding: 0.35rem 0.7rem }
 
 /* Where there's no room for both, the notice takes the title's place, so that nothing else moves. */
-@media (width < 68rem) {
+@media (width < 68rem), (height < 30rem) {
   h1:has(+ .notice) { position: absolute; opacity: 0; pointer-events: none }
   .notice { padding-block: 0.2rem; font-size: 0.8rem; line-height: 1.2 }
 }
@@ -78,18 +78,9 @@ dialog h2 { margin: 0; font: 700 clamp(1.25rem, 5vw, 1.6rem) var(--font-heading)
   text-transform: uppercase;
 }
 
-/* On a phone everything is in one column, and a wider window gets two or three. */
+/* A wide window has two or three columns. */
 main { display: grid; align-items: start; gap: 1rem 2rem; padding-top: 0.5rem }
-.stage { width: min(100%, 26rem); margin-inline: auto }
-
-@media (width < 46rem) {
-  .room { padding-inline: 0.75rem }
-  .room > header { height: 3.25rem }
-  .sheet { padding: 0.7rem 0.9rem }
-  main { gap: 0.6rem }
-  .stage { max-width: max(19rem, (100svh - 14rem) * 420 / 620) }
-  .progress, .habits { order: 1 }
-}
+.stage { margin-inline: auto }
 
 @media (width >= 46rem) {
   main { grid-template-columns: minmax(0, 21rem) auto; grid-template-rows: auto auto 1fr; justify-content: center }
@@ -101,6 +92,54 @@ main { display: grid; align-items: start; gap: 1rem 2rem; padding-top: 0.5rem }
   main { grid-template-columns: minmax(0, 21rem) auto minmax(0, 21rem); justify-content: space-between }
   .stage { max-width: 36vw }
   .habits { grid-area: 1 / 3 / 4 }
+}
+
+/* A phone has the whole game on its first screen, and the rest below. The telephone takes the height
+   that's left, and its size depends on nothing but the screen's, so the keys never shift. */
+@media (width < 46rem), (height < 30rem) {
+  .room { --header-height: 3.1rem; padding-inline: 0.75rem }
+  .room > header { height: var(--header-height) }
+  .sheet { padding: 0.7rem 0.9rem }
+  h1 { font-size: clamp(1rem, 5.2vw, 1.25rem) }
+  nav .wide-only { display: none }
+  main { gap: 0.35rem 0.6rem; padding-top: 0.25rem }
+  .stage { display: contents }
+  .habits { grid-area: auto / 1 / auto / -1; margin-top: 0.25rem }
+
+  /* At the foot of the screen, a toast would cover the caption and the buttons. */
+  .toasts { --toasts-inset: 0.25rem 0.75rem auto auto }
+}
+
+/* Upright, the look-ahead picture, the caption and the buttons share a strip under the telephone. */
+@media (width < 46rem) {
+  main {
+    position: relative;
+    grid-template: minmax(4.75rem, auto) auto minmax(4.25rem, auto) 2.5rem / auto minmax(0, 1fr);
+  }
+
+  .note { grid-area: 1 / 1 / 2 / 3 }
+  .telephone { grid-area: 2 / 1 / 3 / 3; justify-self: center; width: clamp(13.75rem, (100svh - 16.3rem) * 420 / 620, min(100%, 26rem)) }
+  .outlook { grid-area: 3 / 1 / 5 / 2 }
+  .caption { grid-area: 3 / 2; align-self: center }
+  .progress { grid-area: 5 / 1 / 6 / 3; margin-top: 0.25rem }
+  .actions { position: absolute; inset: 0; grid-area: 4 / 2 / 5 / 3 }
+}
+
+/* Sideways, the telephone has the screen's whole height, and stands in the middle of the header. */
+@media (height < 30rem) and (width >= 40rem) {
+  main { grid-template: auto 1fr / minmax(0, 1fr) auto minmax(0, 1fr) }
+  .notice { max-width: 30% }
+  .note { grid-area: 1 / 1 }
+  .outlook { grid-area: 2 / 1 }
+  .caption { grid-area: 1 / 3; align-self: center }
+  .progress { grid-area: 2 / 3; margin-top: 0 }
+  .actions { position: static; grid-area: auto; order: -1 }
+
+  .telephone {
+    grid-area: 1 / 2 / 3;
+    width: max(13.75rem, (100svh - 0.75rem) * 420 / 620);
+    margin-top: calc(0.25rem - var(--header-height));
+  }
 }
 
 @media (prefers-reduced-motion: reduce) {

@@ -19,6 +19,11 @@ blockquote { margin: 0; padding: 0; border: 0; color: inherit; font: italic 5.2c
 .finished { font-weight: 700 }
 .row { justify-content: center; --gap: 0.4rem }
 
+/* A small telephone's card overhangs it, to leave room for the buttons. */
+@media (width < 46rem), (height < 30rem) {
+  .answer { inset: 37.5% 0 0; gap: max(0.3rem, 6cqw - 0.75rem); padding: 1.5cqw 3cqw }
+}
+
 /* The card waits for the ring, which is `ring_time` in answer.stet. */
 @keyframes arrive {
   0%, 65% { opacity: 0; scale: 0.9 }

@@ -41,9 +41,26 @@ dd :global(.stars) { font-size: 0.9rem }
 .actions button { flex: auto }
 small { margin-top: -0.4rem; text-align: center }
 
-@media (width < 46rem) {
-  .note { display: grid; grid-template-columns: 1fr auto; column-gap: 0.5rem; rotate: none }
-  .note h2 { grid-row: 2; margin: 0; font-size: 1.15rem }
-  .target { grid-area: 1 / 2 / 3; align-self: center; font-size: 1.7rem }
-  .reason { grid-column: 1 / 3; font-size: 0.85rem; line-height: 1.35 }
+@media (width < 46rem), (height < 30rem) {
+  .note { display: grid; grid-template-columns: 1fr auto; align-content: center; align-self: stretch; column-gap: 0.5rem; padding: 0.3rem 0.7rem; rotate: none }
+  .note::before { top: -0.3rem; height: 0.6rem }
+  .note .eyebrow { font-size: 0.65rem; line-height: 1.3 }
+  .note h2 { grid-row: 2; margin: 0; font-size: 1rem }
+  .target { grid-area: 1 / 2 / 3; align-self: center; font-size: 1.35rem; letter-spacing: 0.04em }
+  .reason { grid-column: 1 / 3; font-size: 0.75rem; line-height: 1.25 }
+  .actions { gap: 0.35rem }
+  .actions button { gap: 0.3rem; min-height: 2.5rem; padding-inline: 0.4rem; font-size: 0.8rem }
+}
+
+/* Upright, the buttons stand on the wall (style.css). */
+@media (width < 40rem), (width < 46rem) and (height >= 30rem) {
+  .actions { flex-wrap: nowrap }
+  .actions button { background-color: var(--paper); box-shadow: 0 1px 2px #0003 }
+}
+
+/* Sideways, the note is narrower, and the name needs a line to itself. */
+@media (height < 30rem) and (width >= 40rem) {
+  .note { min-height: 7rem }
+  .note h2 { grid-column: 1 / 3 }
+  .target { grid-row: 1 }
 }

@@ -16,3 +16,14 @@ span { display: grid; place-items: center; border-radius: 6px; background: var(-
 .far { background: #ffffff14; color: color-mix(in srgb, var(--tint) 70%, #3a2226) }
 .finger { outline: 2px solid white; outline-offset: 2px }
 .wanted { box-shadow: 0 0 0 2.5px var(--gold) }
+
+/* Upright on a phone there's only room for the picture, and the caption has the same words. */
+@media (width < 46rem) {
+  .outlook { flex-direction: column; gap: 0.1rem; padding: 0; background: none; box-shadow: none }
+  h2.eyebrow { font-size: 0.6rem; letter-spacing: 0.04em }
+  p { display: none }
+  .miniature { grid-template: repeat(4, 1.2rem) / repeat(3, 1.35rem); gap: 3px; padding: 5px; border-radius: 9px }
+  span { border-radius: 4px; font-size: 0.8rem }
+  .finger { outline-width: 1.5px; outline-offset: 1px }
+  .wanted { box-shadow: 0 0 0 2px var(--gold) }
+}

@@ -9,8 +9,9 @@ import ./directory
 import ./helpers { button_for, caption, finish_the_book, miniature, quiet_tab, tally }
 import ./keypad { Key }
 import ./number
-import ./phone { keys }
+import ./phone { dialing, keys }
 import ./puzzle { Puzzle }
+import ./solver
 
 with test_tabs
 
@@ -108,14 +109,15 @@ test "every call fits, before and after it connects" {
   }
 }
 
-test "the card fits once the book is finished, and so does the operator's call" {
+test "the card fits after a long try with the book finished, and so does the operator's call" {
   set_time_limit(2m)
   screen = each(Screen.all)
   tab = open_on(screen, "/")
   finish_the_book(tab)
-  puzzle = wordy_stranger()
-  all_but_call = puzzle.route[..puzzle.route.size - 1]
-  jump_to(tab, Kept { number: puzzle.number, presses: all_but_call, had_hint: true })
+  phone = dialing(number.written(wordy_stranger().number), "5" + "<".repeat(1200))
+  rest = solver.shortest_route(phone) else panic("no route")
+  all_but_call = phone.presses + rest[..rest.size - 1]
+  jump_to(tab, Kept { number: phone.number, presses: all_but_call, had_hint: true })
   tab.press("c")
   wait(1s)
   expect tab.is_visible("You’ve called everyone in the book!")

@@ -42,6 +42,11 @@
 .digits::after { content: ""; width: 0.7cqw; height: 6.4cqw; background: currentColor; animation: caret 1.1s steps(1) infinite }
 .connected .digits::after { display: none }
 
+@media (width < 46rem), (height < 30rem) {
+  .display { padding-inline: 2.4cqw }
+  .goal { font-size: 4.2cqw; letter-spacing: 0 }
+}
+
 @keyframes ring { from { rotate: 0deg } to { rotate: -3deg } }
 @keyframes blink { 96%, 100% { scale: 1 } 98% { scale: 1 0.1 } }
 @keyframes caret { 50% { opacity: 0 } }
