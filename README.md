@@ -27,7 +27,7 @@ The brief is SPEC.md. Where it's silent, these hold.
 - Every press counts, unless it's out of reach. Par is the fewest that will do, and earns three stars. Up to four more earn two. Anything longer earns one, and so does a try that used a hint.
 - A hint counts only in its own try. A player may take every hint, or watch the call in par, and then start over and copy it for three stars.
 - The best try at each number is kept in the browser: most stars, and then fewest presses. A browser that's killed can lose the last minute's.
-- A saved record that can't be read is left out, and the others are kept. If the saved text isn't JSON, as when it's been cut short, the page starts with none. Either way a notice stays at the top until the records are next saved, and that save sets the old text aside under `restless-telephone.records.unread`.
+- A saved record that can't be read is left out, and the others are kept. If the saved text isn't JSON, as when it's been cut short, the page starts with none. Either way a notice stays at the top until the records are next saved, and that save sets the old text aside under `restless-telephone.records.unread`, if there's room.
 - If a hint would take too long to find, the operator gives up after under a second, and tells you to start over. That never happens to a player who can make par, or who has just followed a hint and not reloaded since. In the book it takes at least five presses, but on the hardest numbers of seven digits one wrong digit can do it.
 - The arrows that show a key's moves keep clear of every digit and word. A long one runs along the gaps between the keys.
 - On a phone the whole game is on the first screen, upright or sideways, and the keys don't shift. It's made to fit 360 by 640, 390 by 664 and 844 by 390, with keys of at least 44 pixels. A much smaller screen has to scroll.
@@ -35,7 +35,7 @@ The brief is SPEC.md. Where it's silent, these hold.
 **Reloading**
 
 - A reload brings back an unfinished try: its number, presses, keys, finger and display, and whether it has had a hint. The hint itself is forgotten, and no tones are played.
-- Each tab keeps its own try. A link in a new tab starts fresh, and so does an address that names another number.
+- Each tab keeps its own try. A link in a new tab starts fresh, and so does an address that names another number. The browser's own Duplicate Tab copies the try, and the two then go their own ways.
 - A connected call, or one that the operator is showing, isn't kept. Nor is a call that the page has opened and the player hasn't touched. A reload then opens the address's number, or else the first call in the book that hasn't been made.
 - Start over, R, Next call and a choice in the phone book drop the try without asking, and a reload doesn't bring it back.
 - If the kept try can't be read, has a press that the telephone would refuse, or would connect, the call starts fresh. If a try can't be saved, play goes on, and a reload starts fresh.
@@ -59,7 +59,7 @@ These hold for every number and every sequence of presses, in calls that return.
 - Every puzzle has a sequence that dials its number, and no shorter sequence does. Par is its length. The sequence is also played through whenever a puzzle is made, and that check is proved to follow the rules.
 - Looking up a number gives a puzzle for that number, or none. A puzzle is refused only if the search gives up. How seldom it does is only tested.
 - The key that the operator advises is in reach, and begins a quickest way to finish from where you are, in just the presses promised. Advice is never left over from an earlier press.
-- The operator always has a hint while you can still make par, and after a hint that you've just followed. That there's usually one at other times is only tested.
+- The operator always has a hint while you can still make par, and after a hint that you've just followed, unless you've reloaded since. That there's usually one at other times is only tested.
 
 **A try and its score**
 
@@ -69,18 +69,25 @@ These hold for every number and every sequence of presses, in calls that return.
 - A try has a score just when the player has connected it. The stars follow from that try's presses, par and hints as above, so three go to just those who had no hint and couldn't have been beaten.
 - Adding a try to the records keeps the better of its score and that number's record, and changes no other number's. A try with no score changes nothing.
 
-The compiler also checks that nothing on the page adds a record or asks the operator except through a try, and that only `save_score` and the sound's button write to storage.
+**What's saved**
 
-The proofs stop at the handlers in game.stet, which hold the current try, and at what the page draws. So they wouldn't stop a change that gave a free hint, from a copy of the try or from the puzzle's sequence, or one that made `save_score` write over the records.
+- An unfinished try that's written as JSON and resumed has the same telephone and count, and has had a hint just if it had before. Writing it to the tab at the right times, and finding its errand again, are only tested.
+- A kept try is resumed just when it's for the errand's number, the telephone accepts every press, and it hasn't connected. A connected call and the operator's give nothing to keep.
+- Once damaged text has been split into records, each that can be read is kept, or a better one for the same number is, and none is made up. Splitting the text, and saving the result, are only tested.
+
+The compiler also checks that nothing on the page earns a record or asks the operator except through a try, that only `save_score`, `keep_try` and the sound's button write to storage, and that resuming a try plays no tones.
+
+The proofs stop at the handlers in game.stet, which hold the current try, and at what the page draws. So they wouldn't stop a change that gave a free hint, from a copy of the try or from the puzzle's sequence, one that forgot to call `keep_try`, or one that made `save_score` write over the records.
 
 ## What's only tested
 
 Several of these tests use a plain telephone, in model.tests, which shares no code with the real one. It also confirms the habits, the book's pars, and the solver's answers from partway through a call.
 
 - **That a sequence is always found.** It is for every number of two to four digits, a sample of longer ones, and a year of daily numbers. One run by hand found one for every number of five or six digits. Another, with a copy of the search in C, did for all those of seven, and the hardest needed 107,108 of the 200,000 positions that are allowed. The copy and the real search agreed exactly on the 304 hardest and 2,000 others. The gate tries the three hardest, and those runs would need repeating if the habits or the search changed.
-- **The handlers.** They have to pass each key to the current try, replace that only with a fresh one for the right errand, and save its score when it connects. Random sessions of presses, hints, restarts and reloads are compared with the plain telephone after every step, saved records included.
+- **The handlers.** They have to pass each key to the current try, replace that only with a fresh one for the right errand, keep it in the tab after each change, and save its score when it connects. Random sessions of presses, hints, restarts and reloads are compared with the plain telephone after every step, saved records included.
 - **The phone book's list.** Its pars come from the same solver as the page is built, and a test compares them with the puzzles'. Choosing the next call and the number of the day, and reading a typed number, are tested too.
-- **All that the page shows.** Page tests read back the layout, the display, the arrows, the captions and the scores. They play the whole book, and try the keyboard, touch, a second press of Call, two tabs, full storage, broken links and small screens.
+- **All that the page shows.** Page tests read back the layout, the display, the arrows, the captions and the scores. They play the whole book, and try the keyboard, touch, a second press of Call, two tabs, full storage, damaged records, altered tries and broken links.
+- **The fit on a phone, and the arrows.** Chromium measures every call in the book, the longest captions and cards, and tries of 1,200 presses, at each of the three sizes. All 132 possible arrows are compared with the labels of keys that are at rest. Both use the fonts of the machine that runs the tests, and no real phone has been tried.
 
 The touch tones' seven pitches are tested. The sound has been rendered and measured once by hand, but nobody has listened to it.
 
