@@ -22,7 +22,7 @@ The brief is SPEC.md. Where it's silent, these hold.
 - The keypad has twelve keys: the digits, Erase and Call. Erase and Call are moved about like the rest and have to be reached too, but they move nothing themselves.
 - Every call begins with the ordinary layout, and the finger on the 5. The finger reaches its own spot and those that touch it at a side or a corner. It stays at the spot that it pressed while the keys move.
 - Each digit has its own habit, which the page lists. It performs that whether it was the right digit or not.
-- Erase takes off the last digit, and leaves the layout. There's no undo, only starting over.
+- Erase takes off the last digit, and leaves the layout. There's no undo for a real press, only starting over.
 - Call connects only if the display is exactly the number. Otherwise it just moves the finger, as Erase does on an empty display.
 - Every press counts, unless it's out of reach. Par is the fewest that will do, and earns three stars. Up to four more earn two. Anything longer earns one, and so does a try that used a hint.
 - A hint counts only in its own try. A player may take every hint, or watch the call in par, and then start over and copy it for three stars.
@@ -32,9 +32,24 @@ The brief is SPEC.md. Where it's silent, these hold.
 - The arrows that show a key's moves keep clear of every digit and word. A long one runs along the gaps between the keys.
 - On a phone the whole game is on the first screen, upright or sideways, and the keys don't shift. It's made to fit 360 by 640, 390 by 664 and 844 by 390, with keys of at least 44 pixels. A much smaller screen has to scroll.
 
+**The pencil**
+
+- Pencil, or P, picks it up or puts it down, unless the call has connected or the operator is dialing. While it's up, the telephone is a sketch of the try as it would be after the plan. Presses go on the plan's end by the usual rules, with no tones, and one tap is enough.
+- Until Dial it, nothing done in pencil changes the real telephone, its count, its hint or any record. A real press is never taken back.
+- With the pencil up, the display counts real and pencilled presses apart. The list always shows the plan after the real presses.
+- A plan holds 40 presses. Any key after that, in reach or not, is refused with "The page is full."
+- A pencilled Call on the exact number rings nobody and ends the plan. The caption gives the presses and stars that it would come to, allowing for any hint.
+- Otherwise the pencil adds up the real and pencilled presses, an Erase for each digit from the first wrong one, the digits then missing, and Call. It gives that sum just when it's over par, even if the plan is empty. That isn't a hint.
+- Rub out, or U, takes back the last pencilled press. Dial it, or D, makes the whole plan's presses at once, just as if by hand, plays only the last tone, and puts the pencil down. Both need the pencil up and a plan.
+- Putting the pencil down keeps the plan. A real press of its first key takes that off the plan, and any other press that counts drops the plan.
+- Asking the operator puts the pencil down and keeps the plan. Their advice is hidden while the pencil is up.
+- Whatever drops a try drops its plan, and puts the pencil down.
+- On a phone, Rub out and Dial it take the places of Start over and Ask the operator while the pencil is up. They stay for a moment after a tap on Dial it, so a double tap can't start over or ask.
+
 **Reloading**
 
 - A reload brings back an unfinished try: its number, presses, keys, finger and display, and whether it has had a hint. The hint itself is forgotten, and no tones are played.
+- It also brings back the plan and whether the pencil was up, even before any real press. If the plan can't be saved, read or played, the try comes back without it, pencil down. So does a try that was kept before there was a pencil.
 - Each tab keeps its own try. A link in a new tab starts fresh, and so does an address that names another number. The browser's own Duplicate Tab copies the try, and the two then go their own ways.
 - A connected call, or one that the operator is showing, isn't kept. Nor is a call that the page has opened and the player hasn't touched. A reload then opens the address's number, or else the first call in the book that hasn't been made.
 - Start over, R, Next call and a choice in the phone book drop the try without asking, and a reload doesn't bring it back.
