@@ -97,6 +97,24 @@ pub fn Phone.after(self, key: Key) -> Phone {
   next
 }
 
+// The telephone as these presses would leave it, or none if it would refuse one of them.
+pub fn Phone.after_all(self, keys: [Key]) -> Phone? {
+  claim (result is none) == (played(@number, @presses + keys) is none)
+  claim if result is some(end) { end.number == @number and end.presses == @presses + keys }
+
+  var next = copy self
+  for at, key in keys {
+    invariant next.number == @number and next.presses == @presses + keys[..at]
+
+    if next.press(key) == :refused {
+      proof rules.plays_each_part(@number, @presses + keys, @presses.size + at + 1)
+      return none
+    }
+  }
+
+  next
+}
+
 // How many digits at the start of the display are right. All the others have to be erased.
 pub fn Phone.right_count(self) -> Int {
   claim 0 <= result <= min(@display.size, @number.size)

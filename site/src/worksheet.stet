@@ -1,0 +1,165 @@
+// A try, and the plan that's been pencilled after it.
+import ./attempt { Attempt, Press }
+import ./keypad { Key }
+import ./operator { Advice }
+import ./phone { Phone }
+import ./rules { played }
+
+const page_size = 40
+
+// What came of a key that was pressed in pencil.
+pub type Stroke = pressed(Press) | page_full
+
+pub type Worksheet {
+  pub readonly attempt: Attempt,
+  pub readonly plan: List<Key> = [],
+  pub readonly is_pencil_up: Bool = false,
+  pub readonly last_stroke: Stroke? = none,
+}
+  // The plan fits the page, and the real telephone would accept every press of it.
+  claim @plan.size <= 40
+  claim played(@attempt.phone.number, @attempt.phone.presses + @plan) is not none
+
+  // A connected call and the operator's have no pencil and no plan.
+  claim if @attempt.phone.is_connected or @attempt.dialer == :operator {
+    not @is_pencil_up and @plan == []
+  }
+
+  claim if not @is_pencil_up { @last_stroke is none }
+
+  // Neither a real press nor a hint is ever taken back.
+  claim every method {
+    @attempt.phone.presses.starts_with(old @attempt.phone.presses)
+  }
+  claim every method {
+    old @attempt.dialer == :player or @attempt.dialer == old @attempt.dialer
+  }
+  claim every method { @attempt.errand == old @attempt.errand }
+
+  // Whatever leaves the pencil up has left the real try alone.
+  claim every method {
+    if @is_pencil_up { identical(@attempt, old @attempt) }
+  }
+
+pub fn Worksheet.new(take attempt: Attempt) -> Worksheet {
+  claim identical(result.attempt, attempt) and result.plan == [] and not result.is_pencil_up
+
+  Worksheet { attempt }
+}
+
+// The telephone as it would be after the plan.
+fn Worksheet.sketch(self) -> Phone {
+  claim result.number == @attempt.phone.number and result.presses == @attempt.phone.presses + @plan
+  claim never panics
+
+  @attempt.phone.after_all(@plan) else panic("a plan can always be played")
+}
+
+pub fn Worksheet.shown_phone(self) -> Phone {
+  claim result.number == @attempt.phone.number
+  claim if @is_pencil_up {
+    result.presses == @attempt.phone.presses + @plan
+  } else {
+    result == @attempt.phone
+  }
+
+  if @is_pencil_up { @sketch() } else { @attempt.phone }
+}
+
+// The latest press on the telephone that's showing.
+pub fn Worksheet.shown_press(self) -> Press? {
+  if not @is_pencil_up { return @attempt.last_press }
+  if @last_stroke is some(:pressed(press)) { press } else { none }
+}
+
+pub fn Worksheet.shown_advice(self) -> Advice? {
+  claim result == (if @is_pencil_up { none } else { @attempt.advice })
+
+  // Advice is never shown beside a telephone that it isn't about.
+  claim if result is some(advice) { advice.is_right_for(@shown_phone()) }
+
+  if @is_pencil_up { none } else { @attempt.advice }
+}
+
+pub fn Worksheet.toggle_pencil(edit self) {
+  spec may_pick_up = not old @attempt.phone.is_connected and old @attempt.dialer != :operator
+  claim @is_pencil_up == (not old @is_pencil_up and may_pick_up)
+  claim identical(@attempt, old @attempt) and @plan == old @plan
+
+  @is_pencil_up = not @is_pencil_up and @attempt.is_players_turn()
+  @last_stroke = none
+}
+
+// The player's press. Returns it if it went to the real telephone.
+pub fn Worksheet.press(edit self, key: Key) -> Press? {
+  claim @is_pencil_up == old @is_pencil_up and @attempt.dialer == old @attempt.dialer
+  claim (result is some(Press { outcome: :connected, .. }))
+    == (@attempt.phone.is_connected and not old @attempt.phone.is_connected)
+
+  // In pencil, a press goes on the plan's end if there's room and the sketch would accept it.
+  spec is_pencilled = old @plan.size < 40 and (old self).shown_phone().can_press(key)
+  claim if @is_pencil_up {
+    result is none and @plan == (if is_pencilled { old @plan + [key] } else { old @plan })
+  }
+
+  claim if @is_pencil_up { (@last_stroke == some(:page_full)) == (old @plan.size == 40) }
+
+  // A real press that counts takes its key off the front of the plan, or else drops the plan.
+  spec counts = old @attempt.dialer != :operator and old @attempt.phone.can_press(key)
+  claim if not @is_pencil_up and counts {
+    @attempt.phone.presses == old @attempt.phone.presses + [key]
+      and (if (old @plan).first() == some(key) { [key] + @plan == old @plan } else { @plan == [] })
+  }
+
+  claim if not @is_pencil_up and not counts {
+    @attempt.phone == old @attempt.phone and @plan == old @plan
+  }
+
+  if @is_pencil_up {
+    @pencil_in(key)
+    return none
+  }
+
+  press = try @attempt.press(key)
+  if press.outcome == :refused { return press }
+  if @plan.first() == some(key) { @plan.remove(0) } else { @plan.clear() }
+  press
+}
+
+fn Worksheet.pencil_in(edit self, key: Key) {
+  proved require @is_pencil_up
+
+  if @plan.size == page_size {
+    @last_stroke = :page_full
+    return
+  }
+
+  var sketch = @sketch()
+  outcome = sketch.press(key)
+  if outcome != :refused { @plan.push(key) }
+  @last_stroke = :pressed(Press { key, outcome })
+}
+
+pub fn Worksheet.has_plan_in_hand(self) -> Bool { @is_pencil_up and not @plan.is_empty() }
+
+pub fn Worksheet.rub_out(edit self) {
+  claim @is_pencil_up == old @is_pencil_up
+  claim if @is_pencil_up and old @plan != [] {
+    @plan == (old @plan)[..old @plan.size - 1]
+  } else {
+    identical(self, old self)
+  }
+
+  if not @has_plan_in_hand() { return }
+  _ = @plan.pop()
+  @last_stroke = none
+}
+
+pub fn Worksheet.ask_operator(edit self) {
+  claim not @is_pencil_up and @plan == old @plan and @attempt.phone == old @attempt.phone
+
+  if @is_pencil_up { @toggle_pencil() }
+  @attempt.ask_operator()
+}
+
+pub fn Worksheet.show_next_press(edit self) -> Press? { @attempt.show_next_press() }
