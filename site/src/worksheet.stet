@@ -155,6 +155,37 @@ pub fn Worksheet.rub_out(edit self) {
   @last_stroke = none
 }
 
+// Makes the plan's presses for real, and returns the last of them.
+pub fn Worksheet.dial_plan(edit self) -> Press? {
+  spec may_dial = old @is_pencil_up and old @plan != []
+  claim if not may_dial { result is none and identical(self, old self) }
+  claim if may_dial {
+    not @is_pencil_up and @plan == [] and result?.key == (old @plan).last()
+  }
+
+  claim (result is some(Press { outcome: :connected, .. }))
+    == (@attempt.phone.is_connected and not old @attempt.phone.is_connected)
+
+  // The player gets just the telephone that the pencil showed.
+  claim if may_dial { @attempt.phone == (old self).shown_phone() }
+
+  // It's no better or worse than the same try with those keys pressed by hand.
+  claim every by_hand: Attempt {
+    if may_dial
+        and by_hand.errand == old @attempt.errand
+        and by_hand.dialer == old @attempt.dialer
+        and by_hand.phone.presses == old @attempt.phone.presses + old @plan {
+      @attempt.phone == by_hand.phone and @attempt.score() == by_hand.score()
+    }
+  }
+
+  if not @has_plan_in_hand() { return none }
+  @toggle_pencil()
+  var last: Press? = none
+  for key in copy @plan { last = @press(key) }
+  last
+}
+
 pub fn Worksheet.ask_operator(edit self) {
   claim not @is_pencil_up and @plan == old @plan and @attempt.phone == old @attempt.phone
 

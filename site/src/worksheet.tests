@@ -84,3 +84,19 @@ test "the operator advises on the real telephone, and that's hidden while the pe
   sheet.toggle_pencil()
   expect sheet.shown_advice() == some(:press(:digit(5), 6))
 }
+
+test "dialing a plan leaves the try just as pressing its keys by hand would" {
+  (real, pencilled) = each(("", "745"), ("74", "58<<7C"), ("5", "555555"))
+  var sheet = calling_the_airport(real, pencilled)
+  shown = sheet.shown_phone()
+  expect sheet.dial_plan()?.key == keys(pencilled).last()
+  expect sheet.attempt.phone == shown and sheet.plan == [] and not sheet.is_pencil_up
+  expect sheet.attempt == calling_the_airport("{real}{pencilled}", "").attempt
+}
+
+test "nothing is dialed without a plan, or while the pencil is down" {
+  var empty = calling_the_airport("74", ""), put_down = calling_the_airport("", "74")
+  put_down.toggle_pencil()
+  expect empty.dial_plan() is none and empty.is_pencil_up
+  expect put_down.dial_plan() is none and put_down.plan == keys("74")
+}
