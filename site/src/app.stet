@@ -45,6 +45,9 @@ fn hear_key(event: KeyEvent) {
   peek.look_away()
   match request {
     :press(key) => game.press(key)
+    :toggle_pencil => game.toggle_pencil()
+    :rub_out => game.rub_out()
+    :dial_plan => game.dial_plan()
     :ask_operator => game.ask_operator()
     :start_over => game.start_over()
     :open_book => @overlay = :book

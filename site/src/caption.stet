@@ -23,12 +23,12 @@ pub view Caption() {
       </p>
     } else {
       <p>{@latest_news}</p>
-      <p class="need">{remarks.about_need(game.phone)}</p>
+      <p class="need">{remarks.about_need(game.shown_phone)}</p>
     }
   </div>
 }
 
 live latest_news = match game.last_press {
-  some(press) => remarks.about_press(press.key, press.outcome, game.phone)
+  some(press) => remarks.about_press(press.key, press.outcome, game.shown_phone)
   none => "Your finger can press any key that’s lit."
 }

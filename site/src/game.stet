@@ -12,6 +12,7 @@ import ./keypad { Key }
 import ./number
 import ./score { Records }
 import ./sound
+import ./worksheet { Worksheet }
 
 const demonstration_pace = 1200ms
 const records_key = "restless-telephone.records"
@@ -24,15 +25,21 @@ pub live records = @saved.value
 live saved_whole = storage.slot(records_key, Records())
 pub live are_records_damaged = @saved_whole.is_unreadable
 
-var current = opening_attempt(@records)
+var current = Worksheet(opening_attempt(@records))
 
-pub live errand = @current.errand
-pub live phone = @current.phone
-pub live dialer = @current.dialer
-pub live last_press = @current.last_press
-pub live advice = @current.advice
-pub live is_players_turn = @current.is_players_turn()
-pub live final_score = @current.score()
+pub live errand = @current.attempt.errand
+pub live phone = @current.attempt.phone
+pub live dialer = @current.attempt.dialer
+pub live is_players_turn = @current.attempt.is_players_turn()
+pub live final_score = @current.attempt.score()
+
+pub live plan = @current.plan
+pub live is_pencil_up = @current.is_pencil_up
+
+// While the pencil is up, these are about the sketch and not the real telephone.
+pub live shown_phone = @current.shown_phone()
+pub live last_press = @current.shown_press()
+pub live advice = @current.shown_advice()
 
 pub live par = @errand.puzzle.par()
 pub live best = @records.get(@phone.number)
@@ -64,7 +71,10 @@ fn kept_try() -> Kept? { json.try_decode<Kept>(try Storage.get(:session, try_key
 // This follows every change to the current try. If it can't be saved, the older copy has to go, or
 // a reload would take back presses or a hint, or bring back a try that's been dropped.
 fn keep_try() {
-  if @current.kept() is some(kept) and Storage.set(:session, try_key, json.encode(kept)) { return }
+  if @current.attempt.kept() is some(kept) and Storage.set(:session, try_key, json.encode(kept)) {
+    return
+  }
+
   _ = Storage.set(:session, try_key, none)
 }
 
@@ -89,21 +99,45 @@ task report_broken_link {
 pub fn open(take chosen: Errand) {
   router.replace("?dial={number.written(chosen.puzzle.number)}")
   demonstrate.stop()
-  @current = Attempt(chosen)
+  @current = Worksheet(Attempt(chosen))
   keep_try()
 }
 
 pub fn start_over() {
   demonstrate.stop()
-  @current = Attempt(@errand)
+  @current = Worksheet(Attempt(@errand))
   keep_try()
 }
 
 pub fn press(key: Key) {
-  made = @current.press(key) else return
+  made = @current.press(key)
   keep_try()
+  if made is some(real) { follow_up(real) }
+}
+
+fn follow_up(made: Press) {
   sound.play(made.key, made.outcome)
   if made.outcome == :connected { save_score() }
+}
+
+pub fn toggle_pencil() {
+  claim never uses sound.play
+
+  @current.toggle_pencil()
+}
+
+pub fn rub_out() {
+  claim never uses sound.play
+
+  @current.rub_out()
+}
+
+pub fn dial_plan() {
+  claim sound.play.calls.size <= 1
+
+  last = @current.dial_plan() else return
+  keep_try()
+  follow_up(last)
 }
 
 pub fn ask_operator() {
@@ -115,7 +149,7 @@ pub fn ask_operator() {
 pub action demonstrate() {
   restart if running
 
-  @current = Attempt.by_operator(@errand)
+  @current = Worksheet(Attempt.by_operator(@errand))
   keep_try()
   while not @phone.is_connected {
     await sleep(demonstration_pace)
@@ -126,7 +160,7 @@ pub action demonstrate() {
 
 fn save_score() {
   mend_records()
-  finished = copy @current
+  finished = copy @current.attempt
   @saved.change(it => finished.add_score_to(edit it))
 }
 

@@ -23,7 +23,7 @@ view Row(digit: Digit) {
   <li class={tint_of(own_key)} class.current={peek.key == some(own_key)}>
     <span class="chip">{digit}<KeyIcon of={own_key}/></span>
     <p><b>{habit_of(digit).nickname}</b>" "<span>{habit_of(digit).description}</span></p>
-    <Diagram digit={digit} pad={game.phone.keypad}/>
+    <Diagram digit={digit} pad={game.shown_phone.keypad}/>
   </li>
 }
 

@@ -45,6 +45,22 @@ pub fn miniature(tab: BrowserTab) -> Text {
 // The presses so far, par and the player's best.
 pub fn tally(tab: BrowserTab) -> List<Text> { tab.texts(css(".progress dd")) }
 
+// The count on the display, such as "2 + 4 / par 8".
+pub fn count(tab: BrowserTab) -> Text { tab.texts(css(".goal span"))[1] }
+
+// The pencilled presses in the list.
+pub fn plan(tab: BrowserTab) -> Text {
+  List
+    .filled_by(
+      tab.count(css(".trail li:not(.unused)")),
+      i => tab.name_of(css(".trail > :nth-child({i + 1})")),
+    )
+    .filter_map(name => name.strip_suffix(", in pencil").map(label => "{label}"))
+    .join(" ")
+}
+
+pub fn finger(tab: BrowserTab) -> Text { tab.name_of(css(".spots [aria-current]")) }
+
 pub fn caption(tab: BrowserTab) -> List<Text> { tab.texts(css(".caption p")) }
 
 // The note's heading, name and number.

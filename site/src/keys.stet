@@ -16,21 +16,22 @@ pub view Keys() {
   <div class="keys">
     <svg viewBox="0 0 300 344" aria-hidden="true">
       for i, key in all_keys key i { <Cap of={key}/> }
-      if not game.phone.is_connected { <Finger spot={game.phone.finger}/> }
+      if not game.phone.is_connected { <Finger spot={game.shown_phone.finger}/> }
       if game.advice is some(:press(key, _)) { <Badge on_key={key}/> }
       if peek.outlook is some(next) {
-        <Arrows key={next.finger} before={game.phone.keypad} after={next.keypad}/>
+        <Arrows key={next.finger} before={game.shown_phone.keypad} after={next.keypad}/>
       }
     </svg>
     <div class="spots" role="group" aria-label="Keypad" inert={game.phone.is_connected}>
-      for spot, key in game.phone.keypad.keys key spot {
+      for spot, key in game.shown_phone.keypad.keys key spot {
         <SpotButton spot={spot} holds={key}/>
       }
     </div>
   </div>
 }
 
-// A mouse or the focus looks ahead by resting on a key. A touch can't rest, so its first tap looks.
+// A mouse or the focus looks ahead by resting on a key. A touch can't rest, so its first tap looks,
+// except in pencil, where a press can be rubbed out.
 view SpotButton(spot: Spot, holds: Key) {
   var is_first_tap = false
 
@@ -48,14 +49,17 @@ view SpotButton(spot: Spot, holds: Key) {
   <button
     class="plain"
     aria-label={holds.label()}
-    aria-current={if spot == game.phone.finger { "location" }}
-    aria-disabled={not game.phone.can_press(holds)}
+    aria-current={if spot == game.shown_phone.finger { "location" }}
+    aria-disabled={not game.shown_phone.can_press(holds)}
     on.pointermove={if not event.touch { peek.look_at(spot) }}
     on.pointerleave={if not event.touch { peek.look_away() }}
     on.focus={peek.look_at(spot)}
     on.blur={peek.look_away()}
     on.pointerdown={
-      @is_first_tap = event.touch and game.phone.can_press(holds) and peek.key != some(holds)
+      @is_first_tap = event.touch
+        and not game.is_pencil_up
+        and game.shown_phone.can_press(holds)
+        and peek.key != some(holds)
     }
     on.pointercancel={@is_first_tap = false}
     on.click={click()}
@@ -63,12 +67,12 @@ view SpotButton(spot: Spot, holds: Key) {
 }
 
 view Cap(of: Key) {
-  center = center_of(game.phone.keypad.spot_of(of))
+  center = center_of(game.shown_phone.keypad.spot_of(of))
 
   <g
     class="cap {tint_of(of)}"
-    class.far={not game.phone.can_press(of)}
-    class.wanted={of == game.phone.wanted_key()}
+    class.far={not game.shown_phone.can_press(of)}
+    class.wanted={of == game.shown_phone.wanted_key()}
     class.refused={game.last_press == some(Press { key: of, outcome: :refused })}
     data-key={of.label()}
     style.translate="{center.x}px {center.y}px"
@@ -88,7 +92,7 @@ view Cap(of: Key) {
 
 // The operator's mark, on the key that they advise.
 view Badge(on_key: Key) {
-  center = center_of(game.phone.keypad.spot_of(on_key))
+  center = center_of(game.shown_phone.keypad.spot_of(on_key))
 
   <g
     class="advised"
@@ -105,7 +109,7 @@ view Finger(spot: Spot) {
 
   <g class="finger" style.translate="{center.x}px {center.y}px">
     <rect class="ring" x="-47" y="-42" width="94" height="84" rx="21"/>
-    <g class="hand" key={game.phone.presses.size}>
+    <g class="hand" key={game.shown_phone.presses.size}>
       <g transform="translate(30 17) rotate(-28)">
         <path
           class="glove"

@@ -36,6 +36,7 @@ dd :global(.stars) { font-size: 0.9rem }
 }
 
 .trail .over { border-radius: 50%; opacity: 0.7 }
+.trail .pencilled { rotate: -7deg; border: 2px dotted currentColor; background: none; color: var(--foreground); font-style: italic; font-weight: 400 }
 .trail .unused { border: 1px dashed var(--muted-foreground) }
 .actions { display: flex; flex-wrap: wrap; gap: 0.5rem }
 .actions button { flex: auto }

@@ -23,6 +23,11 @@ pub view Note() {
 }
 
 pub view Progress() {
+  live is_fresh = game.phone.presses.is_empty()
+    and game.dialer == :player
+    and game.plan.is_empty()
+    and not game.is_pencil_up
+
   <section class="progress sheet" aria-label="Your progress">
     <dl>
       <div><dt>"Presses"</dt><dd>{game.phone.presses.size}</dd></div>
@@ -36,10 +41,7 @@ pub view Progress() {
     </dl>
     <Trail/>
     <div class="actions">
-      <button
-        disabled={game.phone.presses.is_empty() and game.dialer == :player}
-        on.click={game.start_over()}
-      >
+      <button disabled={@is_fresh} on.click={game.start_over()}>
         <Icon name={icons.rotate_ccw}/>"Start over"
       </button>
       <button
@@ -56,14 +58,22 @@ pub view Progress() {
   </section>
 }
 
-// The keys pressed so far, and an empty place for each press that's left within par.
+// The keys pressed so far, then the plan, and an empty place for each press that's left within par.
 view Trail() {
+  keys = game.phone.presses + game.plan
+
   <ol class="trail" aria-label="Your presses">
-    for i, key in game.phone.presses key i {
-      <li class={tint_of(key)} class.over={i >= game.par} aria-label={key.label()}>
+    for i, key in keys key i {
+      is_pencilled = i >= game.phone.presses.size
+      <li
+        class={tint_of(key)}
+        class.over={i >= game.par}
+        class.pencilled={is_pencilled}
+        aria-label={if is_pencilled { "{key.label()}, in pencil" } else { key.label() }}
+      >
         if key is :digit(digit) { {digit} } else { <KeyIcon of={key}/> }
       </li>
     }
-    for i in game.phone.presses.size..game.par { <li class="unused" aria-hidden="true"></li> }
+    for i in keys.size..game.par { <li class="unused" aria-hidden="true"></li> }
   </ol>
 }

@@ -1,4 +1,5 @@
 // A small picture of the keypad, as it would be after the press that's being looked at.
+import ./game
 import ./key_art { KeyIcon, tint_of }
 import ./peek
 import ./phone { Phone }
@@ -18,7 +19,13 @@ pub view Outlook() {
       </div>
       <div>
         <h2 class="eyebrow">"Look ahead"</h2>
-        <p class="muted">"Point at a lit key, or tap it once, to see what it would do."</p>
+        <p class="muted">
+          if game.is_pencil_up {
+            "Point at a lit key to see what it would do."
+          } else {
+            "Point at a lit key, or tap it once, to see what it would do."
+          }
+        </p>
       </div>
     }
   </section>

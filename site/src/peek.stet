@@ -9,21 +9,21 @@ data Look { spot: Spot, phone: Phone, by_touch: Bool }
 var look: Look? = none
 
 pub live key: Key? = match @look {
-  some(Look { spot, phone, .. }) if phone == game.phone and game.dialer != :operator =>
+  some(Look { spot, phone, .. }) if phone == game.shown_phone and game.dialer != :operator =>
     phone.keypad.keys[spot]
   else => none
 }
 
 // The telephone after a press of that key, if it's in reach.
 pub live outlook: Phone? = match @key {
-  some(key) if game.phone.can_press(key) => game.phone.after(key)
+  some(key) if game.shown_phone.can_press(key) => game.shown_phone.after(key)
   else => none
 }
 
 pub live is_by_touch = @look?.by_touch else false
 
 pub fn look_at(spot: Spot, by_touch: Bool = false) {
-  @look = Look { spot, phone: game.phone, by_touch }
+  @look = Look { spot, phone: game.shown_phone, by_touch }
 }
 
 pub fn look_away() { @look = none }

@@ -20,7 +20,7 @@ fn cord_point(along: F64) -> Text {
   "{x.to_fixed(1)},{y.to_fixed(1)}"
 }
 
-live is_gloating = game.phone.wrong_count() > 0
+live is_gloating = game.shown_phone.wrong_count() > 0
 
 pub view Telephone() {
   <div class="telephone" class.connected={game.phone.is_connected} class.gloating={@is_gloating}>
@@ -67,7 +67,7 @@ view Handset() {
 
 // The eyes follow the finger.
 view Face() {
-  finger = center_of(game.phone.finger)
+  finger = center_of(game.shown_phone.finger)
 
   for x in [176, 244] {
     <g transform="translate({x} 102)">
@@ -94,13 +94,14 @@ view Face() {
 }
 
 view Display() {
-  phone = game.phone
+  phone = game.shown_phone
   hidden_count = max(phone.display.size - display_width, 0)
+  pencilled = if game.is_pencil_up { " + {game.plan.size}" } else { "" }
 
   <div class="display">
     <p class="goal">
       <span>"Dial " <b>{number.written(phone.number)}</b></span>
-      <span>"{phone.presses.size} / par {game.par}"</span>
+      <span>"{game.phone.presses.size}{pencilled} / par {game.par}"</span>
     </p>
     <p class="digits" role="group" aria-label="Display">
       if hidden_count > 0 { <small>"+{hidden_count}"</small> }

@@ -1,0 +1,124 @@
+// Working a call out in pencil.
+import test_tabs { BrowserTab, css, wait }
+import ./helpers {
+  button_for, caption, count, dial, display, finger, layout, miniature, plan, quiet_tab, stars_won,
+  tally,
+}
+
+with test_tabs
+
+const ordinary = "1 2 3 4 5 6 7 8 9 Erase 0 Call"
+
+// Makes some presses for real, picks up the pencil, and makes some more.
+fn sketching(number: Str, real: Str, pencilled: Str) -> BrowserTab {
+  tab = quiet_tab()
+  tab.visit("/?dial={number}")
+  dial(tab, real)
+  tab.press("p")
+  dial(tab, pencilled)
+  tab
+}
+
+test "a pencilled press has to be in reach, and rubbing out stops at the real presses" {
+  tab = sketching("747", "74", "1")
+  tab.press("9")
+  expect caption(tab)[0] == "Your finger can’t reach 9 from there."
+  expect tab.texts(css(".cap.refused")) == ["9"]
+  expect count(tab) == "2 + 1 / par 8" and display(tab) == "74[1]"
+  expect layout(tab) == "Erase 2 3 7 1 5 4 8 9 6 0 Call" and finger(tab) == "7"
+  for _ in 0..2 { tab.press("u") }
+  expect count(tab) == "2 + 0 / par 8" and display(tab) == "74"
+  expect layout(tab) == "Erase 2 3 1 5 7 4 8 9 6 0 Call" and finger(tab) == "1"
+}
+
+test "a plan that would connect rings nobody until it's dialed" {
+  tab = sketching("747", "74", "58C")
+  tab.press("u")
+  dial(tab, "<")
+  expect display(tab) == "74[5]" and layout(tab) == "1 5 2 4 8 3 6 Call 7 0 Erase 9"
+  dial(tab, "<7C")
+  wait(1s)
+  expect tab.count(css(".answer, .connected")) == 0 and tally(tab) == ["2", "8", "–"]
+  expect tab.count(css(".keys .finger")) == 1
+  tab.press("backspace")
+  expect plan(tab) == "5 8 Erase Erase 7 Call"
+  tab.press("d")
+  wait(1s)
+  expect tab.has_text(css(".answer"), "The airport") and stars_won(tab) == 3
+  expect tally(tab) == ["8", "8", "8"]
+}
+
+test "a plan outlasts putting the pencil down, for as long as the real presses follow it" {
+  tab = sketching("747", "", "7458")
+  for key in ["p", "u", "d"] {
+    tab.press(key)
+    expect layout(tab) == ordinary and count(tab) == "0 / par 8" and plan(tab) == "7 4 5 8"
+  }
+
+  for key in ["0", "7"] { tab.press(key) }
+  expect plan(tab) == "4 5 8"
+  expect tab.texts(css(".trail .pencilled")) == ["4", "5", "8"] and tab.count(css(".unused")) == 4
+  tab.press("p")
+  expect count(tab) == "1 + 3 / par 8" and display(tab) == "74[58]"
+  for key in ["p", "5"] { tab.press(key) }
+  expect count(tab) == "2 / par 8" and plan(tab) == ""
+}
+
+test "a plan that doesn't finish the call can be dialed, and then can't be rubbed out" {
+  tab = sketching("747", "", "745")
+  tab.press("d")
+  expect count(tab) == "3 / par 8" and display(tab) == "74[5]"
+  expect layout(tab) == "1 Erase 2 4 5 3 6 8 7 0 Call 9"
+  for key in ["p", "u", "d"] {
+    tab.press(key)
+    expect count(tab) == "3 + 0 / par 8" and display(tab) == "74[5]"
+    expect layout(tab) == "1 Erase 2 4 5 3 6 8 7 0 Call 9"
+  }
+}
+
+test "the operator's hint is about the real telephone, and shows only with the pencil down" {
+  tab = sketching("589", "", "58")
+  for key in ["o", "p"] {
+    tab.press(key)
+    expect count(tab) == "0 / par 4" and tab.attribute(css(".advised"), "data-key") == "5"
+    expect caption(tab) == ["The operator says:", "Press 5. You’re 4 presses from an answer."]
+    tab.press("p")
+    expect display(tab) == "58" and tab.count(css(".advised")) == 0
+    expect not tab.has_text(css(".caption"), "Press 5.")
+  }
+}
+
+test "pointing, and the habits' diagrams, go by the sketch" {
+  tab = sketching("747", "", "74")
+  expect tab.attribute(css(".habits li:nth-child(7) circle"), "cx") == "250"
+  tab.hover(button_for("1"))
+  expect miniature(tab) == "Erase 2 3 7 1 5 4 8 9 6 0 Call"
+  expect caption(tab) == ["1 rotates its row to the right.", "Then Erase would be in reach."]
+}
+
+test "one tap is enough in pencil, and it takes two again afterward" {
+  tab = quiet_tab()
+  tab.add_touch_screen()
+  tab.visit("/?dial=747")
+  tab.press("p")
+  for label in ["7", "4"] { tab.tap(button_for(label)) }
+  expect plan(tab) == "7 4"
+  tab.press("d")
+  tab.tap(button_for("5"))
+  expect count(tab) == "2 / par 8" and caption(tab)[1].ends_with("Tap again to press.")
+}
+
+test "whatever drops a try drops its plan, and puts the pencil down" {
+  tab = sketching("747", "", "74")
+  if each(false, true) { tab.press("p") }
+  match each(0..3) {
+    0 => tab.press("r")
+    1 => tab.click("Start over")
+    else => {
+      tab.click("Phone book")
+      tab.click(css(".entry b", text: "The airport"))
+    }
+  }
+
+  expect count(tab) == "0 / par 8" and plan(tab) == "" and tab.is_disabled("Start over")
+}
