@@ -1,11 +1,16 @@
-// The two lines under the telephone.
+// The two lines under the telephone, and the pencil's count.
 import ./game
 import ./peek
 import ./remarks
 
 pub view Caption() {
   <div class="caption" role="status">
-    if peek.key is some(key) and peek.outlook is some(next) {
+    if game.forecast is some(:connects(promised)) {
+      <p class="need">{remarks.about_connecting(promised)}</p>
+    } else if game.found_page_full {
+      <p>"The page is full."</p>
+      <p class="need">"Rub out a press to make room."</p>
+    } else if peek.key is some(key) and peek.outlook is some(next) {
       <p>{remarks.about_key(key)}</p>
       <p class="need">
         {remarks.about_outlook(next)}
@@ -25,10 +30,14 @@ pub view Caption() {
       <p>{@latest_news}</p>
       <p class="need">{remarks.about_need(game.shown_phone)}</p>
     }
+    if game.forecast is some(:at_least(total)) {
+      <p class="count">"At least {total} presses this way."</p>
+    }
   </div>
 }
 
 live latest_news = match game.last_press {
   some(press) => remarks.about_press(press.key, press.outcome, game.shown_phone)
+  none if game.is_pencil_up => "In pencil, a press can be rubbed out."
   none => "Your finger can press any key that’s lit."
 }

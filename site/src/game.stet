@@ -35,6 +35,8 @@ pub live final_score = @current.attempt.score()
 
 pub live plan = @current.plan
 pub live is_pencil_up = @current.is_pencil_up
+pub live found_page_full = @current.last_stroke is some(:page_full)
+pub live forecast = @current.forecast()
 
 // While the pencil is up, these are about the sketch and not the real telephone.
 pub live shown_phone = @current.shown_phone()

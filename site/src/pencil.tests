@@ -19,6 +19,10 @@ fn sketching(number: Str, real: Str, pencilled: Str) -> BrowserTab {
   tab
 }
 
+fn at_least(tab: BrowserTab) -> List<Text> {
+  caption(tab).filter(line => line.contains("At least"))
+}
+
 test "a pencilled press has to be in reach, and rubbing out stops at the real presses" {
   tab = sketching("747", "74", "1")
   tab.press("9")
@@ -26,13 +30,17 @@ test "a pencilled press has to be in reach, and rubbing out stops at the real pr
   expect tab.texts(css(".cap.refused")) == ["9"]
   expect count(tab) == "2 + 1 / par 8" and display(tab) == "74[1]"
   expect layout(tab) == "Erase 2 3 7 1 5 4 8 9 6 0 Call" and finger(tab) == "7"
+  expect at_least(tab) == []
   for _ in 0..2 { tab.press("u") }
   expect count(tab) == "2 + 0 / par 8" and display(tab) == "74"
   expect layout(tab) == "Erase 2 3 1 5 7 4 8 9 6 0 Call" and finger(tab) == "1"
 }
 
 test "a plan that would connect rings nobody until it's dialed" {
-  tab = sketching("747", "74", "58C")
+  tab = sketching("747", "74", "58")
+  expect at_least(tab) == []
+  dial(tab, "C")
+  expect at_least(tab) == ["At least 9 presses this way."]
   tab.press("u")
   dial(tab, "<")
   expect display(tab) == "74[5]" and layout(tab) == "1 5 2 4 8 3 6 Call 7 0 Erase 9"
@@ -40,8 +48,10 @@ test "a plan that would connect rings nobody until it's dialed" {
   wait(1s)
   expect tab.count(css(".answer, .connected")) == 0 and tally(tab) == ["2", "8", "–"]
   expect tab.count(css(".keys .finger")) == 1
+  expect caption(tab) == ["That would connect in 8 presses, for three stars."]
   tab.press("backspace")
   expect plan(tab) == "5 8 Erase Erase 7 Call"
+  expect caption(tab) == ["That would connect in 8 presses, for three stars."]
   tab.press("d")
   wait(1s)
   expect tab.has_text(css(".answer"), "The airport") and stars_won(tab) == 3
@@ -86,6 +96,41 @@ test "the operator's hint is about the real telephone, and shows only with the p
     expect display(tab) == "58" and tab.count(css(".advised")) == 0
     expect not tab.has_text(css(".caption"), "Press 5.")
   }
+}
+
+test "a full page refuses another press, and a long plan costs the real try nothing" {
+  tab = sketching("589", "", "5".repeat(40))
+  expect not tab.has_text(css(".caption"), "The page is full.")
+  dial(tab, "5")
+  expect count(tab) == "0 + 40 / par 4" and caption(tab)[0] == "The page is full."
+  tab.hover(button_for("8"))
+  expect caption(tab)[0] == "The page is full."
+    and at_least(tab) == ["At least 82 presses this way."]
+  tab.press("u")
+  expect not tab.has_text(css(".caption"), "The page is full.")
+  expect at_least(tab) == ["At least 80 presses this way."]
+  tab.press("p")
+  expect at_least(tab) == []
+  dial(tab, "589C")
+  tab.press("p")
+  expect stars_won(tab) == 3 and count(tab) == "4 / par 4"
+}
+
+test "the pencil's count stays while the player points at a key" {
+  tab = sketching("747", "7458C", "")
+  tab.hover(button_for("Erase"))
+  expect caption(tab) == [
+    "Erase takes off a digit, and moves no keys.",
+    "Then Erase would be in reach.",
+    "At least 9 presses this way.",
+  ]
+}
+
+test "a plan that's over par is promised the stars that it then earns" {
+  tab = sketching("589", "58", "0<C9C")
+  expect caption(tab) == ["That would connect in 7 presses, for two stars."]
+  tab.press("d")
+  expect stars_won(tab) == 2 and tally(tab) == ["7", "4", "7"]
 }
 
 test "pointing, and the habits' diagrams, go by the sketch" {

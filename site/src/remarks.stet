@@ -4,6 +4,7 @@ import ./keypad { Key }
 import ./number
 import ./operator { Advice }
 import ./phone { Outcome, Phone }
+import ./score { Score }
 
 // `phone` is as the press left it.
 pub fn about_press(key: Key, outcome: Outcome, phone: Phone) -> Text {
@@ -44,6 +45,11 @@ pub fn about_outlook(next: Phone) -> Text {
   if next.is_connected { return "That would connect the call." }
   wanted = next.wanted_key()
   "Then {wanted.label()} would be {if next.can_press(wanted) { "in reach" } else { "too far" }}."
+}
+
+pub fn about_connecting(promised: Score) -> Text {
+  stars = ["one star", "two stars", "three stars"][promised.stars - 1]
+  "That would connect in {promised.presses} presses, for {stars}."
 }
 
 pub fn about_advice(advice: Advice) -> Text {

@@ -82,7 +82,7 @@ pub fn shortest_route(
 
 // What the whole call would take if every key were in reach from now on. No press lowers this, so
 // the first call that the search connects is a shortest one.
-fn least_total(phone: Phone) -> Int {
+pub fn least_total(phone: Phone) -> Int {
   claim result == visit_of(phone).total(phone.number)
 
   if phone.is_connected { return phone.presses.size }

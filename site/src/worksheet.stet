@@ -3,12 +3,18 @@ import ./attempt { Attempt, Press }
 import ./keypad { Key }
 import ./operator { Advice }
 import ./phone { Phone }
-import ./rules { played }
+import ./rules { can_finish_in, played }
+import ./score { Score }
+import ./solver
 
 const page_size = 40
 
-// What came of a key that was pressed in pencil.
+// What came of a key that was pressed in pencil. Test one with `is`: in Stet 56's JavaScript, `==`
+// takes a press for a full page.
 pub type Stroke = pressed(Press) | page_full
+
+// What the pencil makes of a plan: the score that it would earn, or a total that's over par.
+pub type Forecast = connects(Score) | at_least(Int)
 
 pub type Worksheet {
   pub readonly attempt: Attempt,
@@ -81,6 +87,34 @@ pub fn Worksheet.shown_advice(self) -> Advice? {
   if @is_pencil_up { none } else { @attempt.advice }
 }
 
+// This only counts, and never searches, so it isn't a hint.
+pub fn Worksheet.forecast(self) -> Forecast? {
+  spec shown = @shown_phone()
+  spec to_erase = shown.display.size - shown.right_count()
+  spec missing = shown.number.size - shown.right_count()
+  spec sum = @attempt.phone.presses.size + @plan.size + to_erase + missing + 1
+  claim (result is some(:connects(_))) == (@is_pencil_up and shown.is_connected)
+  claim (result is some(:at_least(_)))
+    == (@is_pencil_up and not shown.is_connected and sum > @attempt.errand.puzzle.route.size)
+  claim if result is some(:at_least(total)) { total == sum }
+
+  // Nobody is put off a plan that could be finished in fewer presses than they're told.
+  claim if result is some(:at_least(total)) {
+    not can_finish_in(shown.number, shown.presses, total - 1)
+  }
+
+  if not @is_pencil_up { return none }
+  sketch = @sketch()
+  par = @attempt.errand.puzzle.par()
+  if sketch.is_connected {
+    had_help = @attempt.dialer == :player_with_help
+    return :connects(score.rate(sketch.presses.size, par, had_help))
+  }
+
+  total = solver.least_total(sketch)
+  if total > par { :at_least(total) } else { none }
+}
+
 pub fn Worksheet.toggle_pencil(edit self) {
   spec may_pick_up = not old @attempt.phone.is_connected and old @attempt.dialer != :operator
   claim @is_pencil_up == (not old @is_pencil_up and may_pick_up)
@@ -102,7 +136,7 @@ pub fn Worksheet.press(edit self, key: Key) -> Press? {
     result is none and @plan == (if is_pencilled { old @plan + [key] } else { old @plan })
   }
 
-  claim if @is_pencil_up { (@last_stroke == some(:page_full)) == (old @plan.size == 40) }
+  claim if @is_pencil_up { (@last_stroke is some(:page_full)) == (old @plan.size == 40) }
 
   // A real press that counts takes its key off the front of the plan, or else drops the plan.
   spec counts = old @attempt.dialer != :operator and old @attempt.phone.can_press(key)
@@ -168,6 +202,15 @@ pub fn Worksheet.dial_plan(edit self) -> Press? {
 
   // The player gets just the telephone that the pencil showed.
   claim if may_dial { @attempt.phone == (old self).shown_phone() }
+
+  // It connects just if the pencil said so, and for the presses and stars that it said.
+  claim if may_dial {
+    if (old self).forecast() is some(:connects(promised)) {
+      @attempt.score() == some(promised)
+    } else {
+      not @attempt.phone.is_connected
+    }
+  }
 
   // It's no better or worse than the same try with those keys pressed by hand.
   claim every by_hand: Attempt {

@@ -54,12 +54,12 @@ test "real presses use up the plan while they follow it, and one that counts and
 
 test "the page holds forty pencilled presses, however many real ones came before" {
   var sheet = calling_the_airport(each("", "555"), "5".repeat(40))
-  expect sheet.plan.size == 40 and sheet.last_stroke != some(:page_full)
+  expect sheet.plan.size == 40 and sheet.last_stroke is some(:pressed(_))
   sheet.press_all(each("5", "3", "<"))
-  expect sheet.plan.size == 40 and sheet.last_stroke == some(:page_full)
+  expect sheet.plan.size == 40 and sheet.last_stroke is some(:page_full)
   sheet.rub_out()
   sheet.press_all("5")
-  expect sheet.plan.size == 40 and sheet.last_stroke != some(:page_full)
+  expect sheet.plan.size == 40 and sheet.last_stroke is some(:pressed(_))
 }
 
 test "a pencilled Call that would connect has no score, and ends the plan" {
@@ -99,4 +99,32 @@ test "nothing is dialed without a plan, or while the pencil is down" {
   put_down.toggle_pencil()
   expect empty.dial_plan() is none and empty.is_pencil_up
   expect put_down.dial_plan() is none and put_down.plan == keys("74")
+}
+
+test "the pencil counts every digit from the first wrong one, though a later one is in its place" {
+  expect calling_the_airport("", "").forecast() is none
+  expect calling_the_airport("7", "458").forecast() is none
+  expect calling_the_airport("7", "458C").forecast() == some(:at_least(9))
+
+  // The display is 544.
+  expect calling_the_airport("5", "44").forecast() == some(:at_least(10))
+}
+
+test "the stars that the pencil promises allow for a hint" {
+  var sheet = calling_the_airport("7458<", "")
+  had_hint = each(false, true)
+  if had_hint {
+    sheet.ask_operator()
+    sheet.toggle_pencil()
+  }
+
+  sheet.press_all("<7C")
+  expect sheet.forecast()
+    == some(:connects(Score { stars: if had_hint { 1 } else { 3 }, presses: 8 }))
+}
+
+test "a Call that fills the page still connects" {
+  sheet = calling_the_airport("7458", "{"C".repeat(36)}<<7C<")
+  expect sheet.plan.size == 40
+  expect sheet.forecast() == some(:connects(Score { stars: 1, presses: 44 }))
 }
