@@ -185,8 +185,8 @@ pub proof fn outlasts_a_reload(call: Attempt) {
   }
 }
 
-// Only that claim calls this.
-fn after_a_reload(call: Attempt) -> Attempt? {
+// Only claims call this.
+pub fn after_a_reload(call: Attempt) -> Attempt? {
   Attempt.resume(call.errand, try json.try_decode<Kept>(json.encode(try call.kept())))
 }
 

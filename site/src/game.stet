@@ -12,11 +12,12 @@ import ./keypad { Key }
 import ./number
 import ./score { Records }
 import ./sound
-import ./worksheet { Worksheet }
+import ./worksheet { KeptPlan, Worksheet }
 
 const demonstration_pace = 1200ms
 const records_key = "restless-telephone.records"
 const try_key = "restless-telephone.try"
+const plan_key = "restless-telephone.plan"
 
 live saved = storage.slot(records_key, Records(), from_text: score.salvage)
 pub live records = @saved.value
@@ -25,7 +26,7 @@ pub live records = @saved.value
 live saved_whole = storage.slot(records_key, Records())
 pub live are_records_damaged = @saved_whole.is_unreadable
 
-var current = Worksheet(opening_attempt(@records))
+var current = opening_worksheet(@records)
 
 pub live errand = @current.attempt.errand
 pub live phone = @current.attempt.phone
@@ -54,7 +55,7 @@ fn linked_errand() -> Errand? {
   directory.look_up(try number.read(try router.query("dial")), today())
 }
 
-fn opening_attempt(records: Records) -> Attempt {
+fn opening_worksheet(records: Records) -> Worksheet {
   claim never uses sound.play
 
   kept = kept_try()
@@ -62,22 +63,33 @@ fn opening_attempt(records: Records) -> Attempt {
     else kept_errand(kept)
     else (book.next_listing(records) else book.listings[0]).errand()
 
-  if kept is some(found) and Attempt.resume(chosen, found) is some(resumed) { return resumed }
-  Attempt(chosen)
+  if kept is some(found) and Attempt.resume(chosen, found) is some(resumed) {
+    return Worksheet.resume(resumed, kept_plan())
+  }
+
+  Worksheet(Attempt(chosen))
 }
 
 fn kept_errand(kept: Kept?) -> Errand? { directory.look_up(try kept?.number, today()) }
 
 fn kept_try() -> Kept? { json.try_decode<Kept>(try Storage.get(:session, try_key)) }
 
-// This follows every change to the current try. If it can't be saved, the older copy has to go, or
-// a reload would take back presses or a hint, or bring back a try that's been dropped.
-fn keep_try() {
-  if @current.attempt.kept() is some(kept) and Storage.set(:session, try_key, json.encode(kept)) {
-    return
-  }
+fn kept_plan() -> KeptPlan? {
+  json.try_decode<KeptPlan>(try Storage.get(:session, plan_key))
+}
 
-  _ = Storage.set(:session, try_key, none)
+// This follows every change to the current try or its plan.
+fn keep_try() {
+  keep(try_key, @current.attempt.kept().map(kept => json.encode(kept)))
+  keep(plan_key, @current.kept_plan().map(kept => json.encode(kept)))
+}
+
+// If a text can't be saved, the older one has to go, or a reload would take back presses or a hint,
+// or bring back what's been dropped. One that's there already is left alone, so that pencilling
+// can't cost a player the real try when storage is full.
+fn keep(key: Str, text: Text?) {
+  if Storage.get(:session, key) == text or Storage.set(:session, key, text) { return }
+  _ = Storage.set(:session, key, none)
 }
 
 // The tab's other pages share its one kept try, which has to be that of the page that's showing.
@@ -126,12 +138,15 @@ pub fn toggle_pencil() {
   claim never uses sound.play
 
   @current.toggle_pencil()
+  keep_try()
 }
 
 pub fn rub_out() {
   claim never uses sound.play
 
+  if not @current.has_plan_in_hand() { return }
   @current.rub_out()
+  keep_try()
 }
 
 pub fn dial_plan() {

@@ -1,10 +1,11 @@
 // The try that a tab keeps across a reload.
 import test_tabs { BrowserTab, css, wait }
-import ./helpers { dial, display, layout, note, quiet_tab, stars_won, tally }
+import ./helpers { caption, count, dial, display, layout, note, plan, quiet_tab, stars_won, tally }
 
 with test_tabs
 
 const try_key = "restless-telephone.try"
+const plan_key = "restless-telephone.plan"
 
 fn open(address: Str) -> BrowserTab {
   tab = quiet_tab()
@@ -15,6 +16,7 @@ fn open(address: Str) -> BrowserTab {
 fn expect_fresh(tab: BrowserTab, number: Str) {
   expect note(tab)[2] == number and display(tab) == "" and tally(tab)[0] == "0"
   expect layout(tab) == "1 2 3 4 5 6 7 8 9 Erase 0 Call"
+  expect plan(tab) == "" and not count(tab).contains("+")
 }
 
 test "a reload brings back an unfinished try, but not a connected one" {
@@ -143,4 +145,104 @@ test "a try of a thousand presses comes back" {
   dial(tab, "4")
   tab.reload()
   expect tally(tab)[0] == "1001" and display(tab) == "[5555555554]"
+}
+
+// Presses 7 and 4 on 747, and pencils 5 and 8.
+fn open_with_a_plan() -> BrowserTab {
+  tab = open("/?dial=747")
+  for key in ["7", "4", "p", "5", "8"] { tab.press(key) }
+  tab
+}
+
+fn expect_the_try_alone(tab: BrowserTab) {
+  expect display(tab) == "74" and count(tab) == "2 / par 8" and plan(tab) == ""
+}
+
+test "a reload brings back the plan and the pencil as each step left them" {
+  tab = open_with_a_plan()
+  for (key, counted, planned) in [
+    ("backspace", "2 + 3", "5 8 Erase"),
+    ("u", "2 + 2", "5 8"),
+    ("p", "2", "5 8"),
+    ("5", "3", "8"),
+    ("p", "3 + 1", "8"),
+    ("o", "3", "8"),
+    ("p", "3 + 1", "8"),
+    ("d", "4", ""),
+  ] {
+    tab.press(key)
+    tab.reload()
+    expect count(tab) == "{counted} / par 8" and plan(tab) == planned
+  }
+}
+
+test "a reload brings back the pencil before any press, and a plan that allows for a hint" {
+  tab = open(each("/", "/?dial=589"))
+  tab.press("p")
+  tab.reload()
+  expect count(tab) == "0 + 0 / par 4"
+  for key in ["5", "8", "o", "p", "9", "c"] { tab.press(key) }
+  for _ in 0..2 {
+    expect caption(tab) == ["That would connect in 4 presses, for one star."]
+    expect count(tab) == "0 + 4 / par 4" and tally(tab)[2] == "–"
+    tab.reload()
+  }
+
+  tab.press("d")
+  expect stars_won(tab) == 1
+}
+
+test "a try comes back without a plan that can't be read or played, and R drops a plan for good" {
+  tab = open_with_a_plan()
+  kept = tab.stored(:session, plan_key) else ""
+  altered = each(
+    kept.replace(`"digit":8`, `"digit":9`),
+    kept.replace(`"digit":8`, `"digit":10`),
+    kept.replace(`{"digit":8}`, List.filled(40, `{"digit":5}`).join(",")),
+    kept.replace(`{"digit":8}`, `{"digit":8},"erase","erase",{"digit":7},"call","call"`),
+    kept.replace(`"is_pencil_up":true`, `"is_pencil_up":1`),
+    kept.replace(`,{"digit":4}`, ""),
+    kept[..kept.size - 5],
+  )
+
+  expect altered != kept
+  tab.store(:session, plan_key, altered)
+  tab.reload()
+  expect_the_try_alone(tab)
+  for key in ["p", "5", "r"] { tab.press(key) }
+  tab.reload()
+  expect_fresh(tab, "747")
+}
+
+test "a try that was kept before there was a pencil comes back with the pencil down" {
+  tab = quiet_tab()
+  old_text = `{"number":[7,4,7],"presses":[{"digit":7},{"digit":4}],"had_hint":false}`
+  tab.store(:session, try_key, old_text)
+  tab.visit("/")
+  expect_the_try_alone(tab)
+}
+
+test "a plan that can't be saved doesn't cost the real try" {
+  tab = open_with_a_plan()
+  tab.set_storage_full(true)
+  tab.press("u")
+  expect plan(tab) == "5"
+  tab.reload()
+  expect_the_try_alone(tab)
+}
+
+test "a plan stays with its own tab, and goes with its try" {
+  tab = open_with_a_plan()
+  other = open("/?dial=747")
+  expect_fresh(other, "747")
+  for key in ["p", "4"] { other.press(key) }
+  tab.reload()
+  expect plan(tab) == "5 8"
+  other.visit("/?dial=589")
+  expect_fresh(other, "589")
+  other.visit("/?dial=747")
+  expect_fresh(other, "747")
+  tab.store(:session, try_key, "damaged")
+  tab.reload()
+  expect_fresh(tab, "747")
 }

@@ -1,5 +1,6 @@
 // A try, and the plan that's been pencilled after it.
-import ./attempt { Attempt, Press }
+import json { Json }
+import ./attempt { Attempt, Kept, Press }
 import ./keypad { Key }
 import ./operator { Advice }
 import ./phone { Phone }
@@ -237,3 +238,53 @@ pub fn Worksheet.ask_operator(edit self) {
 }
 
 pub fn Worksheet.show_next_press(edit self) -> Press? { @attempt.show_next_press() }
+
+// What a tab keeps of the pencil. It's saved apart from the try, so that the try can do without it.
+pub data KeptPlan { follows: Kept, plan: List<Key>, is_pencil_up: Bool }
+pub KeptPlan is Json { is_saved = true }
+
+pub fn Worksheet.kept_plan(self) -> KeptPlan? {
+  claim (result is none) == (not @is_pencil_up and @plan == [])
+
+  if not @is_pencil_up and @plan.is_empty() { return none }
+  KeptPlan { follows: try @attempt.kept(), plan: @plan, is_pencil_up: @is_pencil_up }
+}
+
+// A plan that's another try's, or that couldn't have been pencilled, is left out.
+pub fn Worksheet.resume(take attempt: Attempt, kept: KeptPlan?) -> Worksheet {
+  claim identical(result.attempt, attempt)
+  claim if kept is some(found)
+      and attempt.kept() == some(found.follows)
+      and found.plan.size <= 40
+      and played(attempt.phone.number, attempt.phone.presses + found.plan) is not none {
+    result.plan == found.plan and result.is_pencil_up == found.is_pencil_up
+  } else {
+    result.plan == [] and not result.is_pencil_up
+  }
+
+  KeptPlan { follows, plan, is_pencil_up } = kept else return Worksheet(attempt)
+  if attempt.kept() != some(follows)
+      or plan.size > page_size
+      or attempt.phone.after_all(plan) is none {
+    return Worksheet(attempt)
+  }
+
+  Worksheet { attempt, plan, is_pencil_up }
+}
+
+// A reload never loses a plan, or moves the pencil.
+pub proof fn outlasts_a_reload(sheet: Worksheet) {
+  claim if not sheet.attempt.phone.is_connected and sheet.attempt.dialer != :operator {
+    after_a_reload(sheet) is some(back)
+      and back.plan == sheet.plan
+      and back.is_pencil_up == sheet.is_pencil_up
+      and back.shown_phone() == sheet.shown_phone()
+  }
+}
+
+// Only that claim calls this.
+fn after_a_reload(sheet: Worksheet) -> Worksheet? {
+  back = try attempt.after_a_reload(sheet.attempt)
+  kept = sheet.kept_plan() else return Worksheet.resume(back, none)
+  Worksheet.resume(back, json.try_decode<KeptPlan>(json.encode(kept)))
+}
