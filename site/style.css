@@ -16,6 +16,8 @@
   --enamel: #d9503a;
   --enamel-dark: #8f2a1d;
   --gold: #ffc83d;
+  --graphite: #45434a;
+  --sketch-paper: #fdfcf8;
 }
 
 .tint-row { --tint: #bfe1f6; --tint-dark: #1d5c86 }

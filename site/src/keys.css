@@ -33,6 +33,19 @@
 .advised { color: white; animation: bob 0.5s infinite alternate }
 .advised circle { fill: #17707a; stroke: white; stroke-width: 2.5 }
 
+/* In pencil, the keys in reach are lightly colored in, and the others are hatched. */
+.sketch .top { fill: color-mix(in srgb, var(--tint) 55%, var(--sketch-paper)); stroke: var(--graphite); stroke-width: 2.2; stroke-dasharray: 70 3 110 2; rotate: -1deg }
+.sketch .side { fill: none; stroke: var(--graphite); stroke-width: 1; rotate: 1.5deg }
+.sketch .far { color: #66636b }
+.sketch .far .top { fill: url(#hatching); stroke-width: 0.8 }
+.sketch .far .side { stroke: none }
+.sketch .far text { stroke: var(--sketch-paper); stroke-width: 5; paint-order: stroke }
+.sketch .halo { stroke: #d99400; filter: none }
+.sketch .ring { stroke: var(--ink) }
+.sketch .hand { filter: none }
+.sketch .cuff { fill: url(#hatching) }
+.sketch .spots button:focus-visible { outline-color: var(--ink) }
+
 @keyframes bob { to { translate: 0 -4px } }
 @keyframes poke { 35% { translate: -14px -12px } }
 @keyframes fidget { 84%, 100% { rotate: 0deg } 88%, 96% { rotate: -3deg } 92% { rotate: 3deg } }

@@ -13,7 +13,7 @@ import ./peek
 const all_keys = Keypad().keys
 
 pub view Keys() {
-  <div class="keys">
+  <div class="keys" class.sketch={game.is_pencil_up}>
     <svg viewBox="0 0 300 344" aria-hidden="true">
       for i, key in all_keys key i { <Cap of={key}/> }
       if not game.phone.is_connected { <Finger spot={game.shown_phone.finger}/> }

@@ -141,6 +141,13 @@ test "pointing, and the habits' diagrams, go by the sketch" {
   expect caption(tab) == ["1 rotates its row to the right.", "Then Erase would be in reach."]
 }
 
+test "the telephone is a sketch just while the pencil is up" {
+  tab = sketching("747", "7", "4")
+  expect tab.count(css(".telephone.sketch .keys.sketch")) == 1 and tab.is_visible(css(".loose"))
+  tab.press(each("p", "d", "o", "r"))
+  expect tab.count(css(".sketch, .loose")) == 0
+}
+
 test "one tap is enough in pencil, and it takes two again afterward" {
   tab = quiet_tab()
   tab.add_touch_screen()

@@ -42,6 +42,24 @@
 .digits::after { content: ""; width: 0.7cqw; height: 6.4cqw; background: currentColor; animation: caret 1.1s steps(1) infinite }
 .connected .digits::after { display: none }
 
+/* In pencil it's gray lines on white paper, which stays white in dark mode. */
+pattern rect { fill: var(--sketch-paper) }
+pattern path { stroke: #45434a55; stroke-width: 1.2 }
+.sketch { --enamel: var(--sketch-paper); --enamel-dark: var(--graphite); --loose: light-dark(var(--graphite), #cfcdd4) }
+.sketch .shell { stroke-width: 2.5; stroke-dasharray: 90 3 40 2 140 4; stroke-linecap: round }
+.sketch :is(.shadow, .cradle) { fill: url(#hatching); stroke: var(--graphite); stroke-width: 1.2 }
+.sketch .shine { stroke: var(--graphite); stroke-width: 1.2 }
+.sketch .well { fill: none; stroke-width: 1.5; stroke-dasharray: 120 5 60 3 }
+.sketch .cord { stroke: var(--loose); stroke-width: 1.5 }
+.sketch .eye ellipse { stroke: var(--graphite); stroke-width: 2 }
+.loose { fill: none; stroke: var(--loose); stroke-width: 1.1; stroke-linecap: round; opacity: 0.6 }
+.sketch .display { border-width: 0.5cqw; border-radius: 3cqw 1.5cqw 4cqw 2cqw / 1.5cqw 4cqw 2cqw 3cqw; padding-top: 1.6cqw; background: var(--sketch-paper); color: var(--ink) }
+.sketch .goal b { color: inherit }
+.sketch .digits del { color: #b3261e }
+
+/* The count is longer, and has to fit beside seven digits. */
+.sketch .goal { letter-spacing: -0.03em; word-spacing: -0.25em }
+
 @media (width < 46rem), (height < 30rem) {
   .display { padding-inline: 2.4cqw }
   .goal { font-size: 4.2cqw; letter-spacing: 0 }

@@ -23,16 +23,48 @@ fn cord_point(along: F64) -> Text {
 live is_gloating = game.shown_phone.wrong_count() > 0
 
 pub view Telephone() {
-  <div class="telephone" class.connected={game.phone.is_connected} class.gloating={@is_gloating}>
+  <div
+    class="telephone"
+    class.connected={game.phone.is_connected}
+    class.gloating={@is_gloating}
+    class.sketch={game.is_pencil_up}
+  >
     <svg viewBox="0 0 420 620" aria-hidden="true">
+      <Hatching/>
       <Body/>
       <Face/>
       <Handset/>
+      if game.is_pencil_up { <LooseLines/> }
     </svg>
     <Display/>
     <Keys/>
     if game.phone.is_connected { <Answer/> }
   </div>
+}
+
+// The sketch's shading, here and on the keys.
+view Hatching() {
+  <pattern
+    id="hatching"
+    width="7"
+    height="7"
+    patternUnits="userSpaceOnUse"
+    patternTransform="rotate(40)"
+  >
+    <rect width="7" height="7"/>
+    <path d="M3.5 0v7"/>
+  </pattern>
+}
+
+// The strokes that overshoot in a quick drawing.
+view LooseLines() {
+  <path
+    class="loose"
+    d={
+      "M33 150l1 452M43 176l-9 380M387 146l-2 446M378 190l9 350M52 612l326-2M90 603l240 11"
+        + "M30 84c-2-50 60-76 190-77M180 16c140-8 212 14 208 74M44 232l332 1M46 141l326 2"
+    }
+  />
 }
 
 view Body() {
