@@ -135,7 +135,7 @@ main { display: grid; align-items: start; gap: 1rem 2rem; padding-top: 0.5rem }
   .outlook { grid-area: 2 / 1 }
   .caption { grid-area: 1 / 3; align-self: center }
   .progress { grid-area: 2 / 3; margin-top: 0 }
-  .actions { position: static; grid-area: auto; order: -1 }
+  .actions { position: static; grid-area: 1 / 1 }
 
   .telephone {
     grid-area: 1 / 2 / 3;

@@ -36,6 +36,7 @@ pub live final_score = @current.attempt.score()
 
 pub live plan = @current.plan
 pub live is_pencil_up = @current.is_pencil_up
+pub live has_plan_in_hand = @current.has_plan_in_hand()
 pub live found_page_full = @current.last_stroke is some(:page_full)
 pub live forecast = @current.forecast()
 
@@ -144,7 +145,7 @@ pub fn toggle_pencil() {
 pub fn rub_out() {
   claim never uses sound.play
 
-  if not @current.has_plan_in_hand() { return }
+  if not @has_plan_in_hand { return }
   @current.rub_out()
   keep_try()
 }

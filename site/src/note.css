@@ -36,10 +36,13 @@ dd :global(.stars) { font-size: 0.9rem }
 }
 
 .trail .over { border-radius: 50%; opacity: 0.7 }
-.trail .pencilled { rotate: -7deg; border: 2px dotted currentColor; background: none; color: var(--foreground); font-style: italic; font-weight: 400 }
+.trail .pencilled { rotate: -7deg; scale: 0.89; border: 2px dotted currentColor; background: none; color: var(--foreground); font-style: italic; font-weight: 400 }
 .trail .unused { border: 1px dashed var(--muted-foreground) }
 .actions { display: flex; flex-wrap: wrap; gap: 0.5rem }
 .actions button { flex: auto }
+.pencil { flex-wrap: nowrap }
+.pencil button { padding-inline: 0.5rem; touch-action: manipulation }
+.actions button[aria-pressed=true] { background-color: var(--foreground); color: var(--paper) }
 small { margin-top: -0.4rem; text-align: center }
 
 @media (width < 46rem), (height < 30rem) {
@@ -49,13 +52,23 @@ small { margin-top: -0.4rem; text-align: center }
   .note h2 { grid-row: 2; margin: 0; font-size: 1rem }
   .target { grid-area: 1 / 2 / 3; align-self: center; font-size: 1.35rem; letter-spacing: 0.04em }
   .reason { grid-column: 1 / 3; font-size: 0.75rem; line-height: 1.25 }
-  .actions { gap: 0.35rem }
-  .actions button { gap: 0.3rem; min-height: 2.5rem; padding-inline: 0.4rem; font-size: 0.8rem }
+
+  /* There's one row of buttons. Pencil keeps its place, and the two pairs take turns beside it. */
+  .actions { --pencil-width: 3.4rem; flex-wrap: nowrap; gap: 0.35rem }
+  .actions button { flex-direction: column; gap: 0.1rem; min-height: 2.5rem; padding: 0 0.25rem; font-size: 0.8rem; line-height: 1.1 }
+  .pencil > :first-child { flex: 0 0 var(--pencil-width) }
+  .real { margin-inline-start: calc(var(--pencil-width) + 0.35rem); container-type: inline-size }
+  .pencilling .real, .progress:not(.pencilling) .for-plan { display: none }
+}
+
+/* On a still smaller screen, the words take two lines in place of an icon. */
+@container (width < 11.25rem) {
+  .real button { white-space: normal }
+  .real :global(svg) { display: none }
 }
 
 /* Upright, the buttons stand on the wall (style.css). */
 @media (width < 40rem), (width < 46rem) and (height >= 30rem) {
-  .actions { flex-wrap: nowrap }
   .actions button { background-color: var(--paper); box-shadow: 0 1px 2px #0003 }
 }
 

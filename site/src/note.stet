@@ -7,6 +7,9 @@ import ./number
 import ./peek
 import ./stars { Stars }
 
+// This is longer than the gap in a double tap.
+const linger_time = 700ms
+
 pub view Note() {
   <section class="note sheet" aria-label="Your call">
     <p class="eyebrow">
@@ -28,7 +31,19 @@ pub view Progress() {
     and game.plan.is_empty()
     and not game.is_pencil_up
 
-  <section class="progress sheet" aria-label="Your progress">
+  // On a phone, Dial it stands where Ask the operator does. It stays there for a moment after it's
+  // been tapped, to take a second tap.
+  action linger() {
+    restart if running
+
+    await sleep(linger_time)
+  }
+
+  <section
+    class="progress sheet"
+    class.pencilling={game.is_pencil_up or linger.running}
+    aria-label="Your progress"
+  >
     <dl>
       <div><dt>"Presses"</dt><dd>{game.phone.presses.size}</dd></div>
       <div><dt>"Par"</dt><dd>{game.par}</dd></div>
@@ -39,8 +54,9 @@ pub view Progress() {
         </dd>
       </div>
     </dl>
+    <PencilButtons on.dial={linger()}/>
     <Trail/>
-    <div class="actions">
+    <div class="actions real">
       <button disabled={@is_fresh} on.click={game.start_over()}>
         <Icon name={icons.rotate_ccw}/>"Start over"
       </button>
@@ -56,6 +72,31 @@ pub view Progress() {
     </div>
     <small class="muted">"With the operator’s help, a try earns one star."</small>
   </section>
+}
+
+view PencilButtons(on.dial) {
+  <div class="actions pencil" on.click={peek.look_away()}>
+    <button
+      aria-pressed={game.is_pencil_up}
+      disabled={not game.is_players_turn}
+      on.click={game.toggle_pencil()}
+    >
+      <Icon name={icons.pencil}/>"Pencil"
+    </button>
+    <button class="for-plan" disabled={not game.has_plan_in_hand} on.click={game.rub_out()}>
+      <Icon name={icons.eraser}/>"Rub out"
+    </button>
+    <button
+      class="for-plan"
+      disabled={not game.has_plan_in_hand}
+      on.click={
+        game.dial_plan()
+        on.dial()
+      }
+    >
+      <Icon name={icons.phone_outgoing}/>"Dial it"
+    </button>
+  </div>
 }
 
 // The keys pressed so far, then the plan, and an empty place for each press that's left within par.

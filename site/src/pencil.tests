@@ -1,5 +1,5 @@
 // Working a call out in pencil.
-import test_tabs { BrowserTab, css, wait }
+import test_tabs { BrowserTab, css, open_tab, wait }
 import ./helpers {
   button_for, caption, count, dial, display, finger, layout, miniature, plan, quiet_tab, stars_won,
   tally,
@@ -139,6 +139,27 @@ test "pointing, and the habits' diagrams, go by the sketch" {
   tab.hover(button_for("1"))
   expect miniature(tab) == "Erase 2 3 7 1 5 4 8 9 6 0 Call"
   expect caption(tab) == ["1 rotates its row to the right.", "Then Erase would be in reach."]
+}
+
+test "the buttons do what the keys do, and each is disabled when it would do nothing" {
+  tab = open_tab("/?dial=589")
+  tab.click("Pencil")
+  expect tab.is_disabled("Rub out") and tab.is_disabled("Dial it")
+  tab.press("4")
+  tab.click("Rub out")
+
+  // The keyboard goes on working, though the button with the focus has been disabled.
+  for key in ["5", "8"] { tab.press(key) }
+  tab.click("Ask the operator")
+  expect plan(tab) == "5 8" and tab.is_disabled("Rub out") and tab.is_disabled("Dial it")
+  tab.click("Pencil")
+  tab.click("Dial it")
+  for key in ["9", "c"] { tab.press(key) }
+  expect stars_won(tab) == 1 and tab.is_disabled("Pencil")
+  wait(1s)
+  tab.click("Watch it in par")
+  tab.press("p")
+  expect tab.is_disabled("Pencil") and count(tab) == "0 / par 4"
 }
 
 test "the telephone is a sketch just while the pencil is up" {

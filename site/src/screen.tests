@@ -6,7 +6,9 @@ import time
 import ./attempt { Kept }
 import ./book
 import ./directory
-import ./helpers { button_for, caption, finish_the_book, miniature, quiet_tab, tally }
+import ./helpers {
+  button_for, caption, count, finish_the_book, miniature, quiet_tab, stars_won, tally,
+}
 import ./keypad { Key }
 import ./number
 import ./phone { dialing, keys }
@@ -49,14 +51,21 @@ fn expect_to_fit(tab: BrowserTab, screen: Screen) {
   keypad = if is_connected { ".answer" } else { ".spots" }
   others = ".notice, nav button, .note, .display, .caption p, .actions button, .miniature"
   parts = tab.bounding_boxes(css("{keypad}, {others}"))
-  expect tab.is_visible("Start over") and tab.is_visible("Ask the operator")
+  is_pencil_up = tab.attribute("Pencil", "aria-pressed") == "true"
+  expect tab.texts(css(".actions button"))
+    == if is_pencil_up {
+      ["Pencil", "Rub out", "Dial it"]
+    } else {
+      ["Pencil", "Start over", "Ask the operator"]
+    }
+
   expect tab.is_visible(css(".miniature")) and tab.is_visible(css(".target"))
   for i, part in parts {
     expect holds(window, part)
     expect not parts[..i].any(other => other.overlaps(part))
   }
 
-  expect not tab.overflows_horizontally(css(".note, .display, .caption p, .actions button"))
+  expect not tab.overflows_horizontally(css(".note, .display, .goal, .caption p, .actions button"))
   if is_connected {
     card = tab.bounding_box(css(".answer"))
     expect tab.bounding_boxes(css(".answer > *, .answer button")).all(part => holds(card, part))
@@ -164,5 +173,111 @@ test "the longest captions fit" {
   tab.press("7")
   tab.tap(button_for("Erase"))
   expect caption(tab)[0] == "Erase takes off a digit, and moves no keys."
+  expect_to_fit(tab, screen)
+}
+
+// Both taps go to the same place, whatever is there by the second.
+fn double_tap(tab: BrowserTab, label: Str, gap: Duration) {
+  (room, button) = (tab.bounding_box(css(".room")), tab.bounding_box(label))
+  (x, y) = (button.x + button.width / 2.0 - room.x, button.y + button.height / 2.0 - room.y)
+  for _ in 0..2 {
+    tab.finger_down(css(".room"), x, y)
+    tab.finger_up()
+    wait(gap)
+  }
+}
+
+test "a call is worked out in pencil on the one screen, and a double tap on Dial it is no hint" {
+  set_time_limit(2m)
+  (screen, gap) = (each(Screen.all), each(50ms, 500ms))
+  tab = open_on(screen, "/?dial=747")
+  (before, pencil) = (key_boxes(tab), tab.bounding_box("Pencil"))
+  tab.tap("Pencil")
+  for label in ["7", "4", "5", "8", "Call"] { tab.tap(button_for(label)) }
+  expect key_boxes(tab) == before and tab.bounding_box("Pencil") == pencil
+  expect count(tab) == "0 + 5 / par 8" and tab.is_visible("At least 9 presses this way.")
+  expect_to_fit(tab, screen)
+
+  tab.tap("Rub out")
+  double_tap(tab, "Dial it", gap)
+  wait(1s)
+  expect count(tab) == "4 / par 8" and key_boxes(tab) == before
+  expect_to_fit(tab, screen)
+  for label in ["Erase", "Erase", "7", "Call"] {
+    for _ in 0..2 { tab.tap(button_for(label)) }
+  }
+
+  expect stars_won(tab) == 3
+}
+
+test "no double tap on a pencil button starts over or asks the operator" {
+  set_time_limit(2m)
+  tab = open_on(each(Screen.all), "/?dial=589")
+  tab.press("5")
+  double_tap(tab, "Pencil", 150ms)
+  for key in ["p", "8"] { tab.press(key) }
+  double_tap(tab, "Pencil", 150ms)
+  expect count(tab) == "1 + 1 / par 4"
+  double_tap(tab, "Rub out", 150ms)
+  expect count(tab) == "1 + 0 / par 4"
+  for key in ["8", "9", "c"] { tab.press(key) }
+  double_tap(tab, "Dial it", 150ms)
+  wait(1s)
+  expect count(tab) == "4 / par 4" and stars_won(tab) == 3
+}
+
+test "a look by touch doesn't outlast the pencil, and let one tap press for real" {
+  tab = open_on(:small, "/?dial=589")
+  tab.tap(button_for("5"))
+  for _ in 0..2 { tab.fire_event("Pencil", "click") }
+  tab.tap(button_for("5"))
+  expect count(tab) == "0 / par 4"
+}
+
+test "the pencil's longest count and captions fit, after a try of any length" {
+  set_time_limit(4m)
+  (screen, length) = (each(Screen.all), each(0, 1200))
+  tab = open_on(screen, "/")
+  tab.store(:local, "restless-telephone.records", "damaged")
+  presses = keys("5".repeat(length))
+  jump_to(tab, Kept { number: [8, 6, 7, 5, 3, 0, 9], presses, had_hint: true })
+  before = key_boxes(tab)
+  tab.tap("Pencil")
+  expect_to_fit(tab, screen)
+  for _ in 0..20 { tab.press("5") }
+
+  // The finger is still in the middle, and the rim has come full circle, with Erase out of reach.
+  for (key, news) in [
+    ("backspace", "Your finger can’t reach Erase from there."),
+    ("u", "In pencil, a press can be rubbed out."),
+    ("5", "5 spins the rim clockwise."),
+    ("5", "5 spins the rim clockwise."),
+    ("backspace", "Erased. The keys stay where they are."),
+  ] {
+    tab.press(key)
+    expect caption(tab)[0] == news and caption(tab).size == 3
+    expect_to_fit(tab, screen)
+  }
+
+  tab.hover(button_for("Erase"))
+  expect caption(tab)[0] == "Erase takes off a digit, and moves no keys."
+  expect_to_fit(tab, screen)
+  for _ in 0..18 { tab.press("backspace") }
+  expect_to_fit(tab, screen)
+  tab.press("backspace")
+  expect count(tab).starts_with("{length} + 40 /") and caption(tab)[0] == "The page is full."
+  expect_to_fit(tab, screen)
+  expect key_boxes(tab) == before
+}
+
+test "the pencil's other long captions fit" {
+  set_time_limit(2m)
+  screen = each(Screen.all)
+  tab = open_on(screen, "/?dial=589")
+  for key in ["p", "5", "backspace", "backspace"] { tab.press(key) }
+  expect caption(tab)[0].starts_with("Nothing to erase") and caption(tab).size == 3
+  expect_to_fit(tab, screen)
+  for key in ["r", "p", "5", "8", "9", "c"] { tab.press(key) }
+  expect caption(tab) == ["That would connect in 4 presses, for three stars."]
   expect_to_fit(tab, screen)
 }
