@@ -90,7 +90,7 @@ fn around_the_corner() -> List<Listing> {
     entry(
       "747",
       "The airport",
-      "Ask after your suitcase. You may need two wrong digits in a row.",
+      "Ask after your suitcase. You may need two wrong digits in a row, so try it in pencil first.",
       "Good news! Your suitcase is having a lovely time in Lisbon.",
     ),
   ]

@@ -3,6 +3,7 @@ import widgets/dialog
 import widgets/shortcuts
 import ./commands
 import ./score
+import ./worksheet
 
 pub view HelpDialog(on.close) {
   <dialog.Dialog class="help" aria-label="How to play" on.close={on.close()}>
@@ -34,6 +35,12 @@ pub view HelpDialog(on.close) {
         <b>"Every press counts. "</b>
         "Par is the fewest that will do, and earns three stars. "
         "Up to {score.spare_presses} more earn two."
+      </li>
+      <li>
+        <b>"Plan in pencil. "</b>
+        "Pick up the Pencil to try as many as {worksheet.page_size} presses on a sketch, for free. "
+        "Rub out takes back the last one, and Dial it makes them all for real. "
+        "Put the pencil down, and your plan stays for as long as you follow it."
       </li>
     </ol>
     <section class="wide-only">

@@ -8,7 +8,8 @@ import ./rules { can_finish_in, played }
 import ./score { Score }
 import ./solver
 
-const page_size = 40
+// A plan holds this many presses.
+pub const page_size = 40
 
 // What came of a key that was pressed in pencil. Test one with `is`: in Stet 56's JavaScript, `==`
 // takes a press for a full page.
