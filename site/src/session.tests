@@ -2,7 +2,7 @@
 import json
 import random
 import test_tabs { BrowserTab, css, open_tab, wait }
-import ./helpers { caption, layout, note, stars_won, tally }
+import ./helpers { caption, count, layout, note, plan, stars_won, tally }
 import ./book
 import ./keypad { Spot, symbol }
 import ./model { Model }
@@ -14,13 +14,33 @@ table Callee | title: Str  | number: Str | par: Int {
   diner      | "The diner" | "86"        | 5
 }
 
-type Step = press(Spot) | finish | ask | start_over | open(Callee) | reload | watch | pause
+type Step =
+  | press(Spot)
+  | finish
+  | ask
+  | start_over
+  | open(Callee)
+  | reload
+  | watch
+  | pause
+  | pencil
+  | rub_out
+  | dial_it
+  | follow_plan
 
 // A step that's listed twice is drawn twice as often.
 const other_steps: List<Step> = [
   :finish, :finish, :finish, :ask, :start_over, :open(:grandma), :open(:diner), :reload, :watch,
   :watch, :pause,
 ]
+
+const pencil_steps: List<Step> = [
+  :pencil, :pencil, :pencil, :pencil, :rub_out, :rub_out, :dial_it, :dial_it, :follow_plan,
+  :follow_plan, :finish, :finish, :ask, :reload, :reload, :start_over, :watch,
+]
+
+// A pencilled press, and the telephone that it leaves.
+data Pencilled { spot: Int, symbol: u8, phone: Model }
 
 data Best { stars: Int, presses: Int }
 data Saved { best: Map<Text, Best> }
@@ -32,6 +52,8 @@ data Session {
   phone: Model = Model { number: "589" },
   had_hint: Bool = false,
   is_watching: Bool = false,
+  is_pencil_up: Bool = false,
+  plan: List<Pencilled> = [],
   best: Map<Text, Best> = Map(),
 }
 
@@ -41,19 +63,56 @@ fn Session.start(edit self, callee: Callee) {
 
 fn Session.stars(self) -> Int {
   if not @phone.is_connected or @is_watching { return 0 }
-  over = @phone.press_count - @callee.par
+  @stars_for(@phone.press_count)
+}
+
+fn Session.stars_for(self, presses: Int) -> Int {
+  over = presses - @callee.par
   if @had_hint or over > 4 { 1 } else if over > 0 { 2 } else { 3 }
 }
 
+fn Session.shown(self) -> Model {
+  if @is_pencil_up and @plan.last() is some(last) { last.phone } else { @phone }
+}
+
+fn Session.pencils_words(self) -> List<Text> {
+  if not @is_pencil_up { return [] }
+  shown = @shown()
+  var total = @phone.press_count + @plan.size
+  if shown.is_connected {
+    stars = ["", "one star", "two stars", "three stars"][@stars_for(total)]
+    return ["That would connect in {total} presses, for {stars}."]
+  }
+
+  var display = copy shown.display
+  while not shown.number.starts_with(display) {
+    display.truncate(display.size - 1)
+    total += 1
+  }
+
+  total += shown.number.size - display.size + 1
+  if total > @callee.par { ["At least {total} presses this way."] } else { [] }
+}
+
 fn Session.press(edit self, tab: BrowserTab, spot: Int) {
-  tab.press(match @phone.layout[spot] {
+  pressed = @shown().layout[spot]
+  tab.press(match pressed {
     '<' => "backspace"
     'C' => "c"
-    else => "{Char(@phone.layout[spot])}"
+    else => "{Char(pressed)}"
   })
 
-  if @is_watching { return }
+  if @is_pencil_up {
+    phone = @shown().after(spot) else return
+    if @plan.size < 40 { @plan.push(Pencilled { spot, symbol: pressed, phone }) }
+  } else if not @is_watching {
+    @press_for_real(spot)
+  }
+}
+
+fn Session.press_for_real(edit self, spot: Int) {
   @phone = @phone.after(spot) else return
+  if @plan.first()?.spot == some(spot) { @plan.remove(0) } else { @plan.clear() }
   if not @phone.is_connected { return }
   earned = Best { stars: @stars(), presses: @phone.press_count }
   before = @best.get(@phone.number) else earned
@@ -71,16 +130,18 @@ fn Session.take_step(edit self, tab: BrowserTab, step: Step) {
   is_players_turn = not @phone.is_connected and not @is_watching
   match step {
     :press(spot) => @press(tab, spot)
-    :finish if is_players_turn => for left in reverse 0..fewest_presses(@phone) {
+    :finish if is_players_turn => for left in reverse 0..fewest_presses(@shown()) {
       spots: List<Int> = List.filled_by(12, spot => spot)
-      best =
-        spots.first_where(spot => @phone.after(spot) is some(next) and next.can_finish_within(left))
+      best = spots.first_where(
+        spot => @shown().after(spot) is some(next) and next.can_finish_within(left)
+      )
       @press(tab, best else panic("no way on"))
     }
     :ask => {
       tab.press("o")
       if is_players_turn {
         @had_hint = true
+        @is_pencil_up = false
         expect caption(tab)[1].contains("You’re {fewest_presses(@phone)} press")
       }
     }
@@ -112,8 +173,31 @@ fn Session.take_step(edit self, tab: BrowserTab, step: Step) {
         }
       }
     }
+    :pencil => {
+      tab.press("p")
+      if is_players_turn { @is_pencil_up = not @is_pencil_up }
+    }
+    :rub_out => {
+      tab.press("u")
+      if @is_pencil_up { _ = @plan.pop() }
+    }
+    :dial_it => {
+      tab.press("d")
+      if @is_pencil_up and not @plan.is_empty() {
+        @is_pencil_up = false
+        for pencilled in copy @plan { @press_for_real(pencilled.spot) }
+      }
+    }
+    :follow_plan => if @plan.first()?.spot is some(spot) {
+      if @is_pencil_up { @take_step(tab, :pencil) }
+      @press(tab, spot)
+    }
     :finish | :watch => {}
   }
+}
+
+fn symbols(labels: Str) -> List<u8> {
+  labels.replace("Erase", "<").replace("Call", "C").replace(" ", "").into_bytes()
 }
 
 fn play(steps: [Step]) -> Session {
@@ -122,17 +206,21 @@ fn play(steps: [Step]) -> Session {
   var session = Session {}
   for step in steps {
     session.take_step(tab, step)
-    phone = session.phone
+    (real, phone) = (session.phone, session.shown())
     expect note(tab)[1..] == [session.callee.title, phone.number]
     expect tab.texts(css(".goal b")) == [phone.number]
     expect tab.texts(css(".digits > :not(small)")).join("")
       == phone.display[max(phone.display.size - 10, 0)..]
-    expect tally(tab)[..2] == ["{phone.press_count}", "{session.callee.par}"]
-    expect tab.count(css(".answer")) == if phone.is_connected { 1 } else { 0 }
+    expect tally(tab)[..2] == ["{real.press_count}", "{session.callee.par}"]
+    expect tab.count(css(".answer")) == if real.is_connected { 1 } else { 0 }
     expect stars_won(tab) == session.stars()
-    if not phone.is_connected {
-      expect layout(tab).replace("Erase", "<").replace("Call", "C").replace(" ", "").bytes
-        == phone.layout
+    pencilled = if session.is_pencil_up { " + {session.plan.size}" } else { "" }
+    expect count(tab) == "{real.press_count}{pencilled} / par {session.callee.par}"
+    expect symbols(plan(tab)) == session.plan.map(it => it.symbol)
+    expect caption(tab).filter(line => line.starts_with("At least") or line.contains("connect in"))
+      == session.pencils_words()
+    if not real.is_connected {
+      expect symbols(layout(tab)) == phone.layout
       expect tab.count(css(".spots > :nth-child({phone.finger + 1})[aria-current]")) == 1
     }
 
@@ -153,6 +241,19 @@ test "the page and its records agree with the plain telephone" {
   })
 
   expect not play(steps).best.is_empty()
+}
+
+test "the page and its records agree with the plain telephone, with the pencil in use" {
+  set_time_limit(4m)
+  var rng = random.new(each(0..8))
+  steps = List.filled_by(40, _ => if rng.below(5) < 2 {
+    Step.press(rng.below(12))
+  } else {
+    pencil_steps[rng.below(pencil_steps.size)]
+  })
+
+  // Each session ends with a call that's dialed from a plan.
+  expect not play(steps + [:open(:diner), :pencil, :finish, :dial_it]).best.is_empty()
 }
 
 test "neither a hint nor the operator's call carries over to another try" {
