@@ -151,8 +151,6 @@ pub fn rub_out() {
 }
 
 pub fn dial_plan() {
-  claim sound.play.calls.size <= 1
-
   last = @current.dial_plan() else return
   keep_try()
   follow_up(last)

@@ -114,6 +114,7 @@ pub fn Worksheet.forecast(self) -> Forecast? {
   }
 
   total = solver.least_total(sketch)
+  proof solver.nothing_beats_the_least_total(sketch)
   if total > par { :at_least(total) } else { none }
 }
 
@@ -143,7 +144,8 @@ pub fn Worksheet.press(edit self, key: Key) -> Press? {
   // A real press that counts takes its key off the front of the plan, or else drops the plan.
   spec counts = old @attempt.dialer != :operator and old @attempt.phone.can_press(key)
   claim if not @is_pencil_up and counts {
-    @attempt.phone.presses == old @attempt.phone.presses + [key]
+    result?.key == some(key)
+      and @attempt.phone.presses == old @attempt.phone.presses + [key]
       and (if (old @plan).first() == some(key) { [key] + @plan == old @plan } else { @plan == [] })
   }
 
@@ -158,6 +160,16 @@ pub fn Worksheet.press(edit self, key: Key) -> Press? {
 
   press = try @attempt.press(key)
   if press.outcome == :refused { return press }
+
+  // A plan can't go on after a Call that connects, so such a press leaves none.
+  proof if @plan.size > 1 {
+    rules.plays_each_part(
+      @attempt.phone.number,
+      old @attempt.phone.presses + @plan,
+      @attempt.phone.presses.size + 1,
+    )
+  }
+
   if @plan.first() == some(key) { @plan.remove(0) } else { @plan.clear() }
   press
 }
@@ -202,8 +214,9 @@ pub fn Worksheet.dial_plan(edit self) -> Press? {
   claim (result is some(Press { outcome: :connected, .. }))
     == (@attempt.phone.is_connected and not old @attempt.phone.is_connected)
 
-  // The player gets just the telephone that the pencil showed.
+  // The player gets just the telephone that the pencil showed, and it isn't a hint.
   claim if may_dial { @attempt.phone == (old self).shown_phone() }
+  claim @attempt.dialer == old @attempt.dialer
 
   // It connects just if the pencil said so, and for the presses and stars that it said.
   claim if may_dial {
@@ -227,12 +240,27 @@ pub fn Worksheet.dial_plan(edit self) -> Press? {
   if not @has_plan_in_hand() { return none }
   @toggle_pencil()
   var last: Press? = none
-  for key in copy @plan { last = @press(key) }
+  for at, key in copy @plan {
+    invariant not @is_pencil_up and @plan == (old @plan)[at..]
+    invariant @attempt.errand == old @attempt.errand and @attempt.dialer == old @attempt.dialer
+    invariant @attempt.phone.presses == old @attempt.phone.presses + (old @plan)[..at]
+    invariant at == 0 or last?.key == some((old @plan)[at - 1])
+    invariant (last is some(Press { outcome: :connected, .. })) == @attempt.phone.is_connected
+
+    proof rules.plays_each_part(
+      @attempt.phone.number,
+      @attempt.phone.presses + @plan,
+      @attempt.phone.presses.size + 1,
+    )
+    last = @press(key)
+  }
+
   last
 }
 
 pub fn Worksheet.ask_operator(edit self) {
   claim not @is_pencil_up and @plan == old @plan and @attempt.phone == old @attempt.phone
+  claim @attempt.phone.is_connected or @attempt.dialer == :operator or @shown_advice() is not none
 
   if @is_pencil_up { @toggle_pencil() }
   @attempt.ask_operator()

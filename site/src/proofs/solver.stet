@@ -149,6 +149,13 @@ proof fn nothing_beats_the_bound(start: Phone, tried: [Visit], bound: Int) {
   }
 }
 
+// The pencil's count is never too high.
+pub proof fn nothing_beats_the_least_total(phone: Phone) {
+  claim not can_finish_in(phone.number, phone.presses, least_total(phone) - 1)
+
+  nothing_beats_the_bound(phone, [], least_total(phone))
+}
+
 spec fn is_waiting(number: [Digit], waiting: Map<Int, List<Phone>>, visit: Visit) -> Bool {
   waiting.get(visit.total(number)) is some(phones)
     and any phone in phones { visit_of(phone) == visit }
