@@ -13,6 +13,8 @@ It's written in Stet, whose pages are experimental. It has only been tried in Ch
 
 Dial the number on the note, and press Call. Click the keys, or type the digits, with Backspace for Erase and C for Call. Point at a lit key to see what it would do. On a touch screen, one tap looks and a second presses.
 
+To see further ahead, pick up the Pencil and work the call out on a sketch. Rub out takes back a pencilled press, and Dial it makes the plan's presses for real.
+
 The phone book has 18 calls and a number of the day, and takes any other number of 2 to 7 digits. A link such as `?dial=404` opens that number. The operator gives a hint from wherever you are, and once you've connected, will show you the call in par.
 
 ## The rules
@@ -44,7 +46,7 @@ The brief is SPEC.md. Where it's silent, these hold.
 - Putting the pencil down keeps the plan. A real press of its first key takes that off the plan, and any other press that counts drops the plan.
 - Asking the operator puts the pencil down and keeps the plan. Their advice is hidden while the pencil is up.
 - Whatever drops a try drops its plan, and puts the pencil down.
-- On a phone, Rub out and Dial it take the places of Start over and Ask the operator while the pencil is up. They stay for a moment after a tap on Dial it, so a double tap can't start over or ask.
+- On a phone, Rub out and Dial it take the places of Start over and Ask the operator while the pencil is up. They stay for 0.7 seconds after a tap on Dial it, so a double tap can't start over or ask.
 
 **Reloading**
 
@@ -84,13 +86,23 @@ These hold for every number and every sequence of presses, in calls that return.
 - A try has a score just when the player has connected it. The stars follow from that try's presses, par and hints as above, so three go to just those who had no hint and couldn't have been beaten.
 - Adding a try to the records keeps the better of its score and that number's record, and changes no other number's. A try with no score changes nothing.
 
+**The pencil**
+
+- Picking it up, putting it down, pencilling and rubbing out leave the real try exactly as it was, and give no press to sound or to score. Nothing takes back a real press or a hint, short of a new try.
+- It can be picked up just when the call hasn't connected and isn't the operator's. While it's up, the telephone to show is the one that the real presses and then the plan would make, and there's no advice to show. Asking the operator puts it down and keeps the plan.
+- A press goes on the plan just when the sketch would accept it and the plan has fewer than 40. Rub out takes off just the last.
+- A real press that counts takes its key off the front of the plan, or else drops the plan. One that doesn't count leaves the plan alone.
+- Dial it gives exactly the telephone that the pencil showed, with the same count and score as pressing those keys by hand. It connects just if the pencil said that it would, for the presses and stars that it said. It and Rub out do nothing unless the pencil is up and there's a plan.
+- "At least" has the sum that the rules give, just when that's over par, and the call can't be finished that way in fewer. The words for it, and for the stars, are only tested.
+
 **What's saved**
 
 - An unfinished try that's written as JSON and resumed has the same telephone and count, and has had a hint just if it had before. Writing it to the tab at the right times, and finding its errand again, are only tested.
 - A kept try is resumed just when it's for the errand's number, the telephone accepts every press, and it hasn't connected. A connected call and the operator's give nothing to keep.
+- A plan that's written as JSON and resumed with its try is the same, and so is whether the pencil was up. A kept plan is resumed just when it's that try's, has at most 40 presses and can be played, and it never changes the try.
 - Once damaged text has been split into records, each that can be read is kept, or a better one for the same number is, and none is made up. Splitting the text, and saving the result, are only tested.
 
-The compiler also checks that nothing on the page earns a record or asks the operator except through a try, that only `save_score`, `keep_try` and the sound's button write to storage, and that resuming a try plays no tones.
+The compiler also checks that nothing on the page earns a record or asks the operator except through a try, that only `save_score`, `keep_try` and the sound's button write to storage, and that resuming a try, taking the pencil up or down and rubbing out play no tones.
 
 The proofs stop at the handlers in game.stet, which hold the current try, and at what the page draws. So they wouldn't stop a change that gave a free hint, from a copy of the try or from the puzzle's sequence, one that forgot to call `keep_try`, or one that made `save_score` write over the records.
 
@@ -99,12 +111,12 @@ The proofs stop at the handlers in game.stet, which hold the current try, and at
 Several of these tests use a plain telephone, in model.tests, which shares no code with the real one. It also confirms the habits, the book's pars, and the solver's answers from partway through a call.
 
 - **That a sequence is always found.** It is for every number of two to four digits, a sample of longer ones, and a year of daily numbers. One run by hand found one for every number of five or six digits. Another, with a copy of the search in C, did for all those of seven, and the hardest needed 107,108 of the 200,000 positions that are allowed. The copy and the real search agreed exactly on the 304 hardest and 2,000 others. The gate tries the three hardest, and those runs would need repeating if the habits or the search changed.
-- **The handlers.** They have to pass each key to the current try, replace that only with a fresh one for the right errand, keep it in the tab after each change, and save its score when it connects. Random sessions of presses, hints, restarts and reloads are compared with the plain telephone after every step, saved records included.
+- **The handlers.** They have to pass each key to the current try, replace that only with a fresh one for the right errand, keep it and its plan in the tab after each change, and save its score when it connects. Random sessions of presses, pencilling, hints, restarts and reloads are compared with the plain telephone after every step, saved records included.
 - **The phone book's list.** Its pars come from the same solver as the page is built, and a test compares them with the puzzles'. Choosing the next call and the number of the day, and reading a typed number, are tested too.
-- **All that the page shows.** Page tests read back the layout, the display, the arrows, the captions and the scores. They play the whole book, and try the keyboard, touch, a second press of Call, two tabs, full storage, damaged records, altered tries and broken links.
-- **The fit on a phone, and the arrows.** Chromium measures every call in the book, the longest captions and cards, and tries of 1,200 presses, at each of the three sizes. All 132 possible arrows are compared with the labels of keys that are at rest. Both use the fonts of the machine that runs the tests, and no real phone has been tried.
+- **All that the page shows.** Page tests read back the layout, the display, the arrows, the captions and the scores. They play the whole book, and try the keyboard, touch, a second press of Call, two tabs, full storage, damaged records, altered tries and plans, and broken links.
+- **The fit on a phone, and the arrows.** Chromium measures every call in the book, the longest captions and cards, and tries of 1,200 presses, at each of the three sizes. It also measures the pencil's longest count and captions there, and double-taps its buttons. All 132 possible arrows are compared with the labels of keys that are at rest. Both use the fonts of the machine that runs the tests, and no real phone has been tried.
 
-The touch tones' seven pitches are tested. The sound has been rendered and measured once by hand, but nobody has listened to it.
+The touch tones' seven pitches are tested. The sound has been rendered and measured once by hand, but nobody has listened to it. That a pencilled press is silent, and that Dial it plays only the last tone, was checked once by hand.
 
 ## The code
 
@@ -112,7 +124,7 @@ It's all in site/src.
 
 | Part | Files |
 |-|-|
-| The rules | keypad, habit, phone, number, score, attempt |
+| The rules | keypad, habit, phone, number, score, attempt, worksheet |
 | What the claims say, and why par is the shortest | rules, proofs/solver, proofs/operator |
 | Finding and checking sequences | solver, puzzle, operator |
 | Whom to call | book, directory |
@@ -120,4 +132,4 @@ It's all in site/src.
 | The telephone | telephone, keys, key_art, arrows, grid, answer |
 | The rest of the page | app, note, caption, remarks, outlook, habit_list, book_dialog, help, commands, stars |
 
-The page uses Stet's look, icons, dialogs, toasts, tooltips and shortcuts. It leaves out the tabs, since the phone book's three chapters fit side by side.
+The page uses Stet's look, icons, dialogs, toasts, tooltips and shortcuts. It leaves out the tabs, since the phone book's three chapters fit side by side, and extra/undo, since a plan is only a list of keys and has no redo.
