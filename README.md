@@ -13,7 +13,7 @@ It's written in Stet, whose pages are experimental. It has only been tried in Ch
 
 Dial the number on the note, and press Call. Click the keys, or type the digits, with Backspace for Erase and C for Call. Point at a lit key to see what it would do. On a touch screen, one tap looks and a second presses.
 
-To see further ahead, pick up the Pencil and work the call out on a sketch. Rub out takes back a pencilled press, and Dial it makes the plan's presses for real.
+To see further ahead, pick up the Pencil and work the call out on a sketch. Rub out takes back a pencilled press, and Dial it makes the plan's presses for real. Copy my presses gives a link that opens your presses in pencil for a friend.
 
 The phone book has 18 calls and a number of the day, and takes any other number of 2 to 7 digits. A link such as `?dial=404` opens that number. The operator gives a hint from wherever you are, and once you've connected, will show you the call in par.
 
@@ -48,12 +48,21 @@ The brief is SPEC.md. Where it's silent, these hold.
 - Whatever drops a try drops its plan, and puts the pencil down.
 - On a phone, Rub out and Dial it take the places of Start over and Ask the operator while the pencil is up. They stay for 0.7 seconds after a tap on Dial it, so a double tap can't start over or ask.
 
+**Links with presses**
+
+- Copy my presses copies a link such as `?dial=747&plan=7458EE7C`, with the page's address in front. It has the real presses and then the plan, whether the pencil is up or down, and once the call has connected too. E is Erase and C is Call. The challenge's link has only the number.
+- The button is disabled when there are no presses, when there are more than 40 in all, and for the operator's own call. On a phone it may be below the first screen.
+- Such a link starts a fresh try at its number, with the pencil up and its presses as the plan, even in a tab that was partway through that number. It makes no real press, changes no record and isn't a hint. A small e or c is read as a capital, and an empty plan is no plan.
+- From there it's an ordinary plan. The tab keeps it at once, and the address goes back to just the number, so a reload brings back what the player has done since, and doesn't open the link again.
+- If the plan has any other character, more than 40 presses, or a press that the telephone would refuse, none of it is used. The page opens as it would without it, with any try that the tab has kept at that number, and says "That link's presses can't be dialed." The address stays as it is, like that of any broken link.
+- Without a number that can be dialed, the plan is ignored.
+
 **Reloading**
 
 - A reload brings back an unfinished try: its number, presses, keys, finger and display, and whether it has had a hint. The hint itself is forgotten, and no tones are played.
 - It also brings back the plan and whether the pencil was up, even before any real press. If the plan can't be saved, read or played, the try comes back without it, pencil down. So does a try that was kept before there was a pencil.
-- Each tab keeps its own try. A link in a new tab starts fresh, and so does an address that names another number. The browser's own Duplicate Tab copies the try, and the two then go their own ways.
-- A connected call, or one that the operator is showing, isn't kept. Nor is a call that the page has opened and the player hasn't touched. A reload then opens the address's number, or else the first call in the book that hasn't been made.
+- Each tab keeps its own try. A link in a new tab starts fresh, and so does an address that names another number or has a plan that can be dialed. The browser's own Duplicate Tab copies the try, and the two then go their own ways.
+- A connected call, or one that the operator is showing, isn't kept. Nor is a call that the page has opened and the player hasn't touched, unless it has a link's plan. A reload then opens the address's number, or else the first call in the book that hasn't been made.
 - Start over, R, Next call and a choice in the phone book drop the try without asking, and a reload doesn't bring it back.
 - If the kept try can't be read, has a press that the telephone would refuse, or would connect, the call starts fresh. If a try can't be saved, play goes on, and a reload starts fresh.
 
