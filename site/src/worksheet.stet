@@ -1,6 +1,7 @@
 // A try, and the plan that's been pencilled after it.
 import json { Json }
 import ./attempt { Attempt, Kept, Press }
+import ./book { Errand }
 import ./keypad { Key }
 import ./operator { Advice }
 import ./phone { Phone }
@@ -53,6 +54,17 @@ pub fn Worksheet.new(take attempt: Attempt) -> Worksheet {
   claim identical(result.attempt, attempt) and result.plan == [] and not result.is_pencil_up
 
   Worksheet { attempt }
+}
+
+// A fresh try, with the pencil up. Returns none for a plan that couldn't have been pencilled.
+pub fn Worksheet.pencilled(errand: Errand, take plan: List<Key>) -> Worksheet? {
+  attempt = Attempt(errand)
+  if not could_be_pencilled(plan, attempt.phone) { return none }
+  Worksheet { attempt, plan, is_pencil_up: true }
+}
+
+fn could_be_pencilled(plan: [Key], phone: Phone) -> Bool {
+  plan.size <= page_size and phone.after_all(plan) is not none
 }
 
 // The telephone as it would be after the plan.
@@ -292,9 +304,7 @@ pub fn Worksheet.resume(take attempt: Attempt, kept: KeptPlan?) -> Worksheet {
   }
 
   KeptPlan { follows, plan, is_pencil_up } = kept else return Worksheet(attempt)
-  if attempt.kept() != some(follows)
-      or plan.size > page_size
-      or attempt.phone.after_all(plan) is none {
+  if attempt.kept() != some(follows) or not could_be_pencilled(plan, attempt.phone) {
     return Worksheet(attempt)
   }
 

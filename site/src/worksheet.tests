@@ -7,7 +7,7 @@ fn Worksheet.press_all(edit self, presses: Str) {
 }
 
 // The airport's number is 747, and its par is 8. This leaves the pencil up.
-fn calling_the_airport(real: Str, pencilled: Str) -> Worksheet {
+pub fn calling_the_airport(real: Str, pencilled: Str) -> Worksheet {
   var sheet = Worksheet(Attempt(book.listings[5].errand()))
   sheet.press_all(real)
   sheet.toggle_pencil()
