@@ -9,6 +9,7 @@ import ./attempt { Attempt, Kept, Press }
 import ./book { Errand }
 import ./directory
 import ./keypad { Key }
+import ./link
 import ./number
 import ./score { Records }
 import ./sound
@@ -56,11 +57,16 @@ fn linked_errand() -> Errand? {
   directory.look_up(try number.read(try router.query("dial")), today())
 }
 
+fn linked_plan() -> Text { router.query("plan") else "" }
+
 fn opening_worksheet(records: Records) -> Worksheet {
   claim never uses sound.play
 
+  linked = linked_errand()
+  if linked is some(found) and link.open(found, linked_plan()) is some(sent) { return sent }
+
   kept = kept_try()
-  chosen = linked_errand()
+  chosen = linked
     else kept_errand(kept)
     else (book.next_listing(records) else book.listings[0]).errand()
 
@@ -104,17 +110,25 @@ task replace_another_pages_try {
   }
 }
 
-task report_broken_link {
+task settle_link {
   asked = router.query("dial") else return
   if number.read(asked) != some(@phone.number) {
     toasts.show("That link has no number that can be dialed.", kind: :warning)
+  } else if link.open(@errand, linked_plan()) is not none {
+    // The plan moves from the address to the tab, or a reload would take back presses and hints.
+    keep_try()
+    put_number_in_address()
+  } else if not linked_plan().is_empty() {
+    toasts.show("That link's presses can't be dialed.", kind: :warning)
   }
 }
 
+fn put_number_in_address() { router.replace("?dial={number.written(@phone.number)}") }
+
 pub fn open(take chosen: Errand) {
-  router.replace("?dial={number.written(chosen.puzzle.number)}")
   demonstrate.stop()
   @current = Worksheet(Attempt(chosen))
+  put_number_in_address()
   keep_try()
 }
 
