@@ -1,10 +1,9 @@
 // The card that covers the keypad once someone has answered.
-import browser
 import icons { Icon }
-import widgets/toasts
 import ./game
 import ./number
 import ./score { Score }
+import ./share
 import ./stars { Stars }
 
 // The card fades in after this long (answer.css).
@@ -68,16 +67,10 @@ fn verdict(presses: Int) -> Text {
   "{presses} presses. It can’t be done in fewer."
 }
 
-action copy_challenge(earned: Score) {
-  skip if running
-
+fn copy_challenge(earned: Score) {
   digits = number.written(game.phone.number)
   rating = "★".repeat(earned.stars) + "☆".repeat(3 - earned.stars)
-  link = "{window.location.origin}{window.location.pathname}?dial={digits}"
+  link = "{share.page_address()}?dial={digits}"
   text = "I dialed {digits} on the Restless Telephone in {earned.presses} presses {rating} {link}"
-  if await Clipboard.write(text) {
-    toasts.show("Copied. Paste it to a friend.", kind: :success)
-  } else {
-    toasts.show("This browser wouldn’t copy it. The link is {link}", kind: :warning)
-  }
+  share.put_on_clipboard(text, link)
 }

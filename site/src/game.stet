@@ -40,6 +40,7 @@ pub live is_pencil_up = @current.is_pencil_up
 pub live has_plan_in_hand = @current.has_plan_in_hand()
 pub live found_page_full = @current.last_stroke is some(:page_full)
 pub live forecast = @current.forecast()
+pub live link_to_send = link.of(@current)
 
 // While the pencil is up, these are about the sketch and not the real telephone.
 pub live shown_phone = @current.shown_phone()

@@ -42,6 +42,11 @@ pub view HelpDialog(on.close) {
         "Rub out takes back the last one, and Dial it makes them all for real. "
         "Put the pencil down, and your plan stays for as long as you follow it."
       </li>
+      <li>
+        <b>"Show a friend. "</b>
+        "Copy my presses gives you a link with your presses and your plan, "
+        "up to {worksheet.page_size} in all. It opens in pencil."
+      </li>
     </ol>
     <section class="wide-only">
       <h3 class="eyebrow">"With a keyboard, type the digits"</h3>

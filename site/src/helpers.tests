@@ -42,6 +42,9 @@ pub fn miniature(tab: BrowserTab) -> Text {
     .join(" ")
 }
 
+// A link's path and query, without the site.
+pub fn address_in(link: Str) -> Text { "/{link.cut_last('/').1 else ""}" }
+
 // The presses so far, par and the player's best.
 pub fn tally(tab: BrowserTab) -> List<Text> { tab.texts(css(".progress dd")) }
 

@@ -20,7 +20,12 @@ dt { color: var(--muted-foreground); font-size: 0.8rem }
 dd { margin: 0; font: 700 1.4rem / 1.2 var(--font-digits) }
 dd :global(.stars) { font-size: 0.9rem }
 
-.trail { display: flex; flex-wrap: wrap; gap: 4px; max-height: 6rem; margin: 0; padding: 0; overflow-y: auto; list-style: none }
+/* The button's words take two lines, since a row of its own would push the look-ahead picture off a
+   laptop's screen. */
+.presses { display: flex; align-items: start; gap: 4px }
+.copy { flex: 0 0 3.5rem; min-width: 0; height: auto; min-height: 1.65rem; padding: 0.1rem 0; border-radius: 7px; font-size: 0.7rem; line-height: 1.05; white-space: normal }
+
+.trail { display: flex; flex: 1; flex-wrap: wrap; gap: 4px; max-height: 6rem; margin: 0; padding: 0; overflow-y: auto; list-style: none }
 
 .trail li {
   display: grid;
@@ -53,6 +58,10 @@ small { margin-top: -0.4rem; text-align: center }
   .target { grid-area: 1 / 2 / 3; align-self: center; font-size: 1.35rem; letter-spacing: 0.04em }
   .reason { grid-column: 1 / 3; font-size: 0.75rem; line-height: 1.25 }
 
+  /* The list keeps its whole width, and the button goes under it. */
+  .presses { display: contents }
+  .copy { min-height: 2.5rem; border-radius: var(--radius); font-size: 0.8rem }
+
   /* There's one row of buttons. Pencil keeps its place, and the two pairs take turns beside it. */
   .actions { --pencil-width: 3.4rem; flex-wrap: nowrap; gap: 0.35rem }
   .actions button { flex-direction: column; gap: 0.1rem; min-height: 2.5rem; padding: 0 0.25rem; font-size: 0.8rem; line-height: 1.1 }
@@ -77,4 +86,7 @@ small { margin-top: -0.4rem; text-align: center }
   .note { min-height: 7rem }
   .note h2 { grid-column: 1 / 3 }
   .target { grid-row: 1 }
+
+  /* The list is on the first screen here, so its button comes last, and pushes nothing off. */
+  .copy { order: 1 }
 }

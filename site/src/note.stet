@@ -5,6 +5,7 @@ import ./game
 import ./key_art { KeyIcon, tint_of }
 import ./number
 import ./peek
+import ./share
 import ./stars { Stars }
 
 // This is longer than the gap in a double tap.
@@ -55,7 +56,7 @@ pub view Progress() {
       </div>
     </dl>
     <PencilButtons on.dial={linger()}/>
-    <Trail/>
+    <div class="presses"><Trail/><CopyButton/></div>
     <div class="actions real">
       <button disabled={@is_fresh} on.click={game.start_over()}>
         <Icon name={icons.rotate_ccw}/>"Start over"
@@ -97,6 +98,18 @@ view PencilButtons(on.dial) {
       <Icon name={icons.phone_outgoing}/>"Dial it"
     </button>
   </div>
+}
+
+view CopyButton() {
+  fn copy_presses() {
+    sent = game.link_to_send else return
+    link = "{share.page_address()}?dial={sent.dial}&plan={sent.plan}"
+    share.put_on_clipboard(link, link)
+  }
+
+  <button class="copy" disabled={game.link_to_send is none} on.click={copy_presses()}>
+    "Copy my presses"
+  </button>
 }
 
 // The keys pressed so far, then the plan, and an empty place for each press that's left within par.

@@ -7,7 +7,7 @@ import ./attempt { Kept }
 import ./book
 import ./directory
 import ./helpers {
-  button_for, caption, count, finish_the_book, miniature, quiet_tab, stars_won, tally,
+  address_in, button_for, caption, count, finish_the_book, miniature, quiet_tab, stars_won, tally,
 }
 import ./keypad { Key }
 import ./number
@@ -280,4 +280,22 @@ test "the pencil's other long captions fit" {
   for key in ["r", "p", "5", "8", "9", "c"] { tab.press(key) }
   expect caption(tab) == ["That would connect in 4 presses, for three stars."]
   expect_to_fit(tab, screen)
+}
+
+test "a link's longest plan fits, and can be copied without shifting the keys" {
+  set_time_limit(2m)
+  screen = each(Screen.all)
+  tab = open_on(screen, "/?dial=8675309")
+  before = key_boxes(tab)
+  address = "/?dial=8675309&plan={"5".repeat(40)}"
+  tab.visit(address)
+  expect count(tab).starts_with("0 + 40 /") and key_boxes(tab) == before
+  expect_to_fit(tab, screen)
+
+  button = tab.bounding_box("Copy my presses")
+  expect not tab.bounding_boxes(css(".trail, .actions")).any(other => other.overlaps(button))
+  tab.tap("Copy my presses")
+  expect address_in(tab.copied() else "") == address
+  scrolled = tab.bounding_box(css(".room")).y
+  expect key_boxes(tab).map(key => BoundingBox { ..key, y: key.y - scrolled }) == before
 }

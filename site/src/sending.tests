@@ -1,7 +1,8 @@
 // Sending a friend your presses, and opening theirs.
-import test_tabs { BrowserTab, css, wait }
+import test_tabs { BrowserTab, css, open_tab, wait }
 import ./helpers {
-  caption, count, dial, display, finger, layout, note, plan, quiet_tab, stars_won, tally,
+  address_in, caption, count, dial, display, finger, layout, note, plan, quiet_tab, stars_won,
+  tally,
 }
 
 with test_tabs
@@ -23,6 +24,53 @@ fn messages(tab: BrowserTab) -> List<Text> {
 fn expect_fresh(tab: BrowserTab, number: Str) {
   expect note(tab)[2] == number and count(tab).starts_with("0 / par") and plan(tab) == ""
   expect tab.attribute("Pencil", "aria-pressed") == "false"
+}
+
+fn copy_presses(tab: BrowserTab) -> Text {
+  tab.click("Copy my presses")
+  tab.copied() else panic("nothing was copied")
+}
+
+test "the link has the real presses and then the plan, with the pencil up or down" {
+  tab = open("/?dial=747")
+  expect tab.is_disabled("Copy my presses")
+  for key in ["7", "4", "p", "5", "8"] { tab.press(key) }
+  link = copy_presses(tab)
+  expect link.starts_with("http") and address_in(link) == "/?dial=747&plan=7458"
+  expect count(tab) == "2 + 2 / par 8" and messages(tab) == ["Copied. Paste it to a friend."]
+  tab.set_clipboard("")
+  tab.press("p")
+  expect copy_presses(tab) == link and count(tab) == "2 / par 8"
+
+  friend = open_tab(address_in(link), browser: "friend")
+  expect count(friend) == "0 + 4 / par 8" and plan(friend) == "7 4 5 8"
+}
+
+test "a connected call can be copied, beside its challenge, but the operator's can't" {
+  tab = open("/?dial=007&plan=5e8e007c")
+  tab.click("Dial it")
+  wait(1s)
+  link = copy_presses(tab)
+  expect link.ends_with("/?dial=007&plan=5E8E007C")
+  tab.click("Copy a challenge for a friend")
+  expect tab.copied()
+    == "I dialed 007 on the Restless Telephone in 8 presses ★★★ {link.replace("&plan=5E8E007C", "")}"
+
+  tab.click("Watch it in par")
+  wait(3s)
+  expect tally(tab)[0] == "2" and tab.is_disabled("Copy my presses")
+  wait(10s)
+  expect tab.is_visible("The operator took 8 presses.") and tab.is_disabled("Copy my presses")
+}
+
+test "forty presses in all can be copied, and forty-one can't" {
+  tab = open("/?dial=589")
+  dial(tab, "5".repeat(30))
+  tab.press("p")
+  dial(tab, "5".repeat(11))
+  expect tab.is_disabled("Copy my presses")
+  tab.click("Rub out")
+  expect copy_presses(tab).ends_with("/?dial=589&plan={"5".repeat(40)}")
 }
 
 test "a link opens in pencil, as an ordinary plan" {
@@ -153,4 +201,10 @@ test "a plan that isn't used leaves the tab its own try and plan" {
   tab.visit("/?{query}")
   expect count(tab) == "2 + 1 / par 8" and display(tab) == "74[5]"
   expect messages(tab).has(bad_presses) == query.ends_with("79")
+}
+
+test "the help mentions the button" {
+  tab = open("/")
+  tab.click("How to play")
+  expect tab.has_text(css(".help ol"), "Copy my presses gives you a link")
 }
