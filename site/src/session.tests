@@ -2,7 +2,7 @@
 import json
 import random
 import test_tabs { BrowserTab, css, open_tab, wait }
-import ./helpers { caption, count, layout, note, plan, stars_won, tally }
+import ./helpers { address_in, caption, count, layout, note, plan, stars_won, tally }
 import ./book
 import ./keypad { Spot, symbol }
 import ./model { Model }
@@ -27,6 +27,7 @@ type Step =
   | rub_out
   | dial_it
   | follow_plan
+  | open_own_link
 
 // A step that's listed twice is drawn twice as often.
 const other_steps: List<Step> = [
@@ -37,6 +38,11 @@ const other_steps: List<Step> = [
 const pencil_steps: List<Step> = [
   :pencil, :pencil, :pencil, :pencil, :rub_out, :rub_out, :dial_it, :dial_it, :follow_plan,
   :follow_plan, :finish, :finish, :ask, :reload, :reload, :start_over, :watch,
+]
+
+const link_steps: List<Step> = [
+  :open_own_link, :open_own_link, :open_own_link, :open_own_link, :pencil, :rub_out, :dial_it,
+  :dial_it, :follow_plan, :finish, :ask, :reload, :reload, :start_over, :watch, :pause,
 ]
 
 // A pencilled press, and the telephone that it leaves.
@@ -50,6 +56,7 @@ Saved is json.Json
 data Session {
   callee: Callee = :grandma,
   phone: Model = Model { number: "589" },
+  pressed_spots: List<Int> = [],
   had_hint: Bool = false,
   is_watching: Bool = false,
   is_pencil_up: Bool = false,
@@ -73,6 +80,10 @@ fn Session.stars_for(self, presses: Int) -> Int {
 
 fn Session.shown(self) -> Model {
   if @is_pencil_up and @plan.last() is some(last) { last.phone } else { @phone }
+}
+
+fn Session.can_copy(self) -> Bool {
+  not @is_watching and 1 <= @phone.press_count + @plan.size <= 40
 }
 
 fn Session.pencils_words(self) -> List<Text> {
@@ -102,16 +113,19 @@ fn Session.press(edit self, tab: BrowserTab, spot: Int) {
     else => "{Char(pressed)}"
   })
 
-  if @is_pencil_up {
-    phone = @shown().after(spot) else return
-    if @plan.size < 40 { @plan.push(Pencilled { spot, symbol: pressed, phone }) }
-  } else if not @is_watching {
-    @press_for_real(spot)
+  if @is_pencil_up { @pencil_in(spot) } else if not @is_watching { @press_for_real(spot) }
+}
+
+fn Session.pencil_in(edit self, spot: Int) {
+  phone = @shown().after(spot) else return
+  if @plan.size < 40 {
+    @plan.push(Pencilled { spot, symbol: @shown().layout[spot], phone })
   }
 }
 
 fn Session.press_for_real(edit self, spot: Int) {
   @phone = @phone.after(spot) else return
+  @pressed_spots.push(spot)
   if @plan.first()?.spot == some(spot) { @plan.remove(0) } else { @plan.clear() }
   if not @phone.is_connected { return }
   earned = Best { stars: @stars(), presses: @phone.press_count }
@@ -192,7 +206,15 @@ fn Session.take_step(edit self, tab: BrowserTab, step: Step) {
       if @is_pencil_up { @take_step(tab, :pencil) }
       @press(tab, spot)
     }
-    :finish | :watch => {}
+    :open_own_link if @can_copy() => {
+      tab.click("Copy my presses")
+      tab.visit(address_in(tab.copied() else ""))
+      spots = @pressed_spots + @plan.map(it => it.spot)
+      @start(@callee)
+      @is_pencil_up = true
+      for spot in spots { @pencil_in(spot) }
+    }
+    :finish | :watch | :open_own_link => {}
   }
 }
 
@@ -217,6 +239,7 @@ fn play(steps: [Step]) -> Session {
     pencilled = if session.is_pencil_up { " + {session.plan.size}" } else { "" }
     expect count(tab) == "{real.press_count}{pencilled} / par {session.callee.par}"
     expect symbols(plan(tab)) == session.plan.map(it => it.symbol)
+    expect tab.is_enabled("Copy my presses") == session.can_copy()
     expect caption(tab).filter(line => line.starts_with("At least") or line.contains("connect in"))
       == session.pencils_words()
     if not real.is_connected {
@@ -254,6 +277,20 @@ test "the page and its records agree with the plain telephone, with the pencil i
 
   // Each session ends with a call that's dialed from a plan.
   expect not play(steps + [:open(:diner), :pencil, :finish, :dial_it]).best.is_empty()
+}
+
+test "the page and its records agree with the plain telephone, with links copied and opened" {
+  set_time_limit(4m)
+  var rng = random.new(each(0..6))
+  steps = List.filled_by(30, _ => if rng.below(5) < 2 {
+    Step.press(rng.below(12))
+  } else {
+    link_steps[rng.below(link_steps.size)]
+  })
+
+  // Each session ends with a hinted call, whose link is then dialed for three stars.
+  session = play(steps + [:open(:diner), :ask, :finish, :open_own_link, :reload, :dial_it])
+  expect session.best.get("86") == some(Best { stars: 3, presses: 5 })
 }
 
 test "neither a hint nor the operator's call carries over to another try" {
