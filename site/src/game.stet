@@ -62,14 +62,14 @@ fn linked_plan() -> Text { router.query("plan") else "" }
 
 fn opening_worksheet(records: Records) -> Worksheet {
   claim never uses sound.play
+  claim never uses Storage.set
 
   linked = linked_errand()
   if linked is some(found) and link.open(found, linked_plan()) is some(sent) { return sent }
 
   kept = kept_try()
-  chosen = linked
-    else kept_errand(kept)
-    else (book.next_listing(records) else book.listings[0]).errand()
+  chosen =
+    linked else kept_errand(kept) else (book.next_listing(records) else book.listings[0]).errand()
 
   if kept is some(found) and Attempt.resume(chosen, found) is some(resumed) {
     return Worksheet.resume(resumed, kept_plan())
@@ -112,6 +112,8 @@ task replace_another_pages_try {
 }
 
 task settle_link {
+  claim never uses save_score
+
   asked = router.query("dial") else return
   if number.read(asked) != some(@phone.number) {
     toasts.show("That link has no number that can be dialed.", kind: :warning)

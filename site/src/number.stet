@@ -8,8 +8,16 @@ pub type Number = List<Digit> where fewest_digits <= it.size <= most_digits
 
 // Reads a number as people write it, with or without spaces and hyphens.
 pub fn read(text: Str) -> Number? {
+  claim every meant: Number {
+    if text == written(meant) { result == some(meant) }
+  }
+
   var digits = List<Digit>()
-  for byte in text.bytes {
+  for at, byte in text.bytes {
+    invariant every meant: Number {
+      if text == written(meant) { digits == meant[..at] }
+    }
+
     if byte is ' ' | '-' { continue }
     digits.push(try Digit.of(try byte.to_digit(10)))
   }
