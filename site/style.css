@@ -65,6 +65,9 @@ dialog { background: var(--paper) }
 dialog header { display: flex; flex-wrap: nowrap; align-items: center; justify-content: space-between; gap: 0.8rem; margin-bottom: 1rem }
 dialog h2 { margin: 0; font: 700 clamp(1.25rem, 5vw, 1.6rem) var(--font-heading) }
 
+/* A link that couldn't be copied is shown in a toast, and may be longer than a line. */
+.toasts { overflow-wrap: anywhere }
+
 .sheet {
   padding: 1rem 1.15rem;
   border-radius: var(--radius);
