@@ -104,6 +104,12 @@ These hold for every number and every sequence of presses, in calls that return.
 - Dial it gives exactly the telephone that the pencil showed, with the same count and score as pressing those keys by hand. It connects just if the pencil said that it would, for the presses and stars that it said. It and Rub out do nothing unless the pencil is up and there's a plan.
 - "At least" has the sum that the rules give, just when that's over par, and the call can't be finished that way in fewer. The words for it, and for the stars, are only tested.
 
+**Links with presses**
+
+- There's a link to copy just when there are 1 to 40 presses in all and the call isn't the operator's. It has the number, and the real presses and then the plan. That E and C are written as capitals is only tested.
+- A copied link's number reads back the same, and its plan opens with the pencil up, on exactly the telephone that the sender's presses and plan make. Putting those two in an address, and taking them out again, are only tested.
+- A link's plan is opened, whole, just when it spells 1 to 40 presses that the telephone would accept. The try that it opens has no real press, no hint and no score. What the page does and says about any other plan is only tested.
+
 **What's saved**
 
 - An unfinished try that's written as JSON and resumed has the same telephone and count, and has had a hint just if it had before. Writing it to the tab at the right times, and finding its errand again, are only tested.
@@ -111,7 +117,7 @@ These hold for every number and every sequence of presses, in calls that return.
 - A plan that's written as JSON and resumed with its try is the same, and so is whether the pencil was up. A kept plan is resumed just when it's that try's, has at most 40 presses and can be played, and it never changes the try.
 - Once damaged text has been split into records, each that can be read is kept, or a better one for the same number is, and none is made up. Splitting the text, and saving the result, are only tested.
 
-The compiler also checks that nothing on the page earns a record or asks the operator except through a try, that only `save_score`, `keep_try` and the sound's button write to storage, and that resuming a try, taking the pencil up or down and rubbing out play no tones.
+The compiler also checks that nothing on the page earns a record or asks the operator except through a try, that only `save_score`, `keep_try` and the sound's button write to storage, that opening a link saves no score, and that opening a link, resuming a try, taking the pencil up or down and rubbing out play no tones.
 
 The proofs stop at the handlers in game.stet, which hold the current try, and at what the page draws. So they wouldn't stop a change that gave a free hint, from a copy of the try or from the puzzle's sequence, one that forgot to call `keep_try`, or one that made `save_score` write over the records.
 
@@ -120,12 +126,12 @@ The proofs stop at the handlers in game.stet, which hold the current try, and at
 Several of these tests use a plain telephone, in model.tests, which shares no code with the real one. It also confirms the habits, the book's pars, and the solver's answers from partway through a call.
 
 - **That a sequence is always found.** It is for every number of two to four digits, a sample of longer ones, and a year of daily numbers. One run by hand found one for every number of five or six digits. Another, with a copy of the search in C, did for all those of seven, and the hardest needed 107,108 of the 200,000 positions that are allowed. The copy and the real search agreed exactly on the 304 hardest and 2,000 others. The gate tries the three hardest, and those runs would need repeating if the habits or the search changed.
-- **The handlers.** They have to pass each key to the current try, replace that only with a fresh one for the right errand, keep it and its plan in the tab after each change, and save its score when it connects. Random sessions of presses, pencilling, hints, restarts and reloads are compared with the plain telephone after every step, saved records included.
+- **The handlers.** They have to pass each key to the current try, replace that only with a fresh one for the right errand, keep it and its plan in the tab after each change, and save its score when it connects. Random sessions of presses, pencilling, hints, restarts, reloads and copied links are compared with the plain telephone after every step, saved records included.
 - **The phone book's list.** Its pars come from the same solver as the page is built, and a test compares them with the puzzles'. Choosing the next call and the number of the day, and reading a typed number, are tested too.
-- **All that the page shows.** Page tests read back the layout, the display, the arrows, the captions and the scores. They play the whole book, and try the keyboard, touch, a second press of Call, two tabs, full storage, damaged records, altered tries and plans, and broken links.
-- **The fit on a phone, and the arrows.** Chromium measures every call in the book, the longest captions and cards, and tries of 1,200 presses, at each of the three sizes. It also measures the pencil's longest count and captions there, and double-taps its buttons. All 132 possible arrows are compared with the labels of keys that are at rest. Both use the fonts of the machine that runs the tests, and no real phone has been tried.
+- **All that the page shows.** Page tests read back the layout, the display, the arrows, the captions and the scores. They play the whole book, and try the keyboard, touch, a second press of Call, two tabs, full storage, damaged records, altered tries and plans, broken links, and reloads after a link.
+- **The fit on a phone, and the arrows.** Chromium measures every call in the book, the longest captions and cards, and tries of 1,200 presses, at each of the three sizes. It also measures the pencil's longest count and captions there, double-taps its buttons, and opens and copies a link of 40 presses. All 132 possible arrows are compared with the labels of keys that are at rest. Both use the fonts of the machine that runs the tests, and no real phone has been tried.
 
-The touch tones' seven pitches are tested. The sound has been rendered and measured once by hand, but nobody has listened to it. That a pencilled press is silent, and that Dial it plays only the last tone, was checked once by hand.
+The touch tones' seven pitches are tested. The sound has been rendered and measured once by hand, but nobody has listened to it. That a pencilled press is silent, and that Dial it plays only the last tone, was checked once by hand. So was the message for a link that the browser won't copy, since a test's clipboard never refuses.
 
 ## The code
 
@@ -133,12 +139,12 @@ It's all in site/src.
 
 | Part | Files |
 |-|-|
-| The rules | keypad, habit, phone, number, score, attempt, worksheet |
+| The rules | keypad, habit, phone, number, score, attempt, worksheet, link |
 | What the claims say, and why par is the shortest | rules, proofs/solver, proofs/operator |
 | Finding and checking sequences | solver, puzzle, operator |
 | Whom to call | book, directory |
 | The state | game, peek, sound |
 | The telephone | telephone, keys, key_art, arrows, grid, answer |
-| The rest of the page | app, note, caption, remarks, outlook, habit_list, book_dialog, help, commands, stars |
+| The rest of the page | app, note, caption, remarks, outlook, habit_list, book_dialog, help, commands, share, stars |
 
 The page uses Stet's look, icons, dialogs, toasts, tooltips and shortcuts. It leaves out the tabs, since the phone book's three chapters fit side by side, and extra/undo, since a plan is only a list of keys and has no redo.

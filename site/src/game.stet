@@ -113,6 +113,7 @@ task replace_another_pages_try {
 
 task settle_link {
   claim never uses save_score
+  claim never uses sound.play
 
   asked = router.query("dial") else return
   if number.read(asked) != some(@phone.number) {
