@@ -68,65 +68,70 @@ The brief is SPEC.md. Where it's silent, these hold.
 
 ## What's proved
 
-These hold for every number and every sequence of presses, in calls that return. site/src/rules.stet has the rules as the claims state them.
+These hold for every number and every sequence of presses. site/src/rules.stet has the rules as the claims state them. The proofs leave out two things throughout:
+
+- **The page around the rules.** Passing on each click and key, reading and writing the address and the browser's storage, and all that the page draws or says are only tested. So the proofs wouldn't stop a change that gave a free hint, forgot to save a try, or wrote over the records.
+- **Time and memory.** It's proved that an answer is right if it comes, and not that it comes soon, or that the page doesn't crash first.
 
 **The telephone**
 
 - A call begins with the ordinary layout, the finger on the 5 and an empty display. From then on, the telephone is just what its counted presses have made of that.
 - The keypad always has each key exactly once.
 - A press is accepted just when the key is under the finger or beside it, and the call hasn't connected. A refused press changes nothing.
-- A digit goes on the end of the display, and its habit moves every key as a separate description by rows and columns says. Which digit has which habit, and the page's words for it, are only tested.
+- A digit goes on the end of the display, and its habit moves each key to the right spot. Which digit has which habit is only tested.
 - Erase removes just the last digit, if there is one, and moves no key.
 - The call connects when Call is pressed with exactly the number on the display, and in no other way.
 - The key that you need next is Erase if the display has a wrong digit, Call if it has the whole number, and otherwise the next digit.
 
 **Par and hints**
 
-- Every puzzle has a sequence that dials its number, and no shorter sequence does. Par is its length. The sequence is also played through whenever a puzzle is made, and that check is proved to follow the rules.
-- Looking up a number gives a puzzle for that number, or none. A puzzle is refused only if the search gives up. How seldom it does is only tested.
+- Every puzzle has a sequence that dials its number, and no shorter sequence does. Par is its length. The sequence is also played through by the rules whenever a puzzle is made.
+- Looking up a number never gives another number's puzzle, and gives none only if the search gives up. That the search finds a sequence at all is only tested.
 - The key that the operator advises is in reach, and begins a quickest way to finish from where you are, in just the presses promised. Advice is never left over from an earlier press.
 - The operator always has a hint while you can still make par, and after a hint that you've just followed, unless you've reloaded since. That there's usually one at other times is only tested.
 
 **A try and its score**
 
-- A try's telephone has its errand's number, and changes by one press at a time.
-- A hint stays counted to the end of the try. Being told to start over isn't a hint.
+- A try keeps to one number, and its telephone changes by one press at a time.
+- A hint is counted, and stays counted to the end of the try. Being told to start over isn't a hint.
 - The operator's own call follows the puzzle's sequence, takes no presses from the player, and has no score.
-- A try has a score just when the player has connected it. The stars follow from that try's presses, par and hints as above, so three go to just those who had no hint and couldn't have been beaten.
+- A try has a score just when the player has connected it. The stars follow from its presses, par and hints, as the rules say. It earns three just when it had no hint, and no shorter call is possible.
 - Adding a try to the records keeps the better of its score and that number's record, and changes no other number's. A try with no score changes nothing.
 
 **The pencil**
 
-- Picking it up, putting it down, pencilling and rubbing out leave the real try exactly as it was, and give no press to sound or to score. Nothing takes back a real press or a hint, short of a new try.
+- Picking it up, putting it down, pencilling and rubbing out leave the real try exactly as it was. No move within a try takes back a real press or a hint. The browser's Back button isn't covered, and can show the try as an earlier page left it.
 - It can be picked up just when the call hasn't connected and isn't the operator's. While it's up, the telephone to show is the one that the real presses and then the plan would make, and there's no advice to show. Asking the operator puts it down and keeps the plan.
 - A press goes on the plan just when the sketch would accept it and the plan has fewer than 40. Rub out takes off just the last.
-- A real press that counts takes its key off the front of the plan, or else drops the plan. One that doesn't count leaves the plan alone.
-- Dial it gives exactly the telephone that the pencil showed, with the same count and score as pressing those keys by hand. It connects just if the pencil said that it would, for the presses and stars that it said. It and Rub out do nothing unless the pencil is up and there's a plan.
-- "At least" has the sum that the rules give, just when that's over par, and the call can't be finished that way in fewer. The words for it, and for the stars, are only tested.
+- A real press of the plan's first key takes that off the plan, and any other real press drops the plan. A refused press leaves the plan alone.
+- Dial it gives exactly the telephone that the pencil showed, with the same count and score as pressing those keys by hand. It connects just if the pencil said that it would, for the presses and stars that it said. Dial it and Rub out do nothing unless the pencil is up and there's a plan.
+- The pencil's "At least" count is the sum that the rules describe, and is given just when it's over par. No call that begins with those presses can connect in fewer.
 
 **Links with presses**
 
 - There's a link to copy just when there are 1 to 40 presses in all and the call isn't the operator's. It has the number, and the real presses and then the plan. That E and C are written as capitals is only tested.
-- A copied link's number reads back the same, and its plan opens with the pencil up, on exactly the telephone that the sender's presses and plan make. Putting those two in an address, and taking them out again, are only tested.
-- A link's plan is opened, whole, just when it spells 1 to 40 presses that the telephone would accept. The try that it opens has no real press, no hint and no score. What the page does and says about any other plan is only tested.
+- A copied link opens at the same number, with the pencil up, on exactly the telephone that the sender's presses and plan make.
+- A link's plan is opened, whole, just when it spells 1 to 40 presses that the telephone would accept. The try that it opens has no real press, no hint and no score.
 
 **What's saved**
 
-- An unfinished try that's written as JSON and resumed has the same telephone and count, and has had a hint just if it had before. Writing it to the tab at the right times, and finding its errand again, are only tested.
-- A kept try is resumed just when it's for the errand's number, the telephone accepts every press, and it hasn't connected. A connected call and the operator's give nothing to keep.
-- A plan that's written as JSON and resumed with its try is the same, and so is whether the pencil was up. A kept plan is resumed just when it's that try's, has at most 40 presses and can be played, and it never changes the try.
-- Once damaged text has been split into records, each that can be read is kept, or a better one for the same number is, and none is made up. Splitting the text, and saving the result, are only tested.
+- An unfinished try that's saved and read back has the same telephone and count, and has had a hint just if it had before.
+- A kept try is resumed just when it's for the number that's being opened, the telephone accepts every press, and it hasn't connected. A connected call and the operator's give nothing to keep.
+- A plan that's saved and read back with its try is the same, and so is whether the pencil was up. A kept plan is resumed just when it's that try's, has at most 40 presses and can be played, and it never changes the try.
+- Once damaged text has been split into records, each that can be read is kept, or a better one for the same number is, and none is made up. Splitting the text is only tested.
 
-The compiler also checks that nothing on the page earns a record or asks the operator except through a try, that only `save_score`, `keep_try` and the sound's button write to storage, that opening a link saves no score, and that opening a link, resuming a try, taking the pencil up or down and rubbing out play no tones.
+**Across the page**
 
-The proofs stop at the handlers in game.stet, which hold the current try, and at what the page draws. So they wouldn't stop a change that gave a free hint, from a copy of the try or from the puzzle's sequence, one that forgot to call `keep_try`, or one that made `save_score` write over the records.
+- A score is added to the records, and the operator is asked, only through a try.
+- Only saving a score, keeping the tab's try and the sound's button write to storage. Opening a link saves no score.
+- Opening a link, resuming a try, picking the pencil up or putting it down, and rubbing out play no tones.
 
 ## What's only tested
 
 Several of these tests use a plain telephone, in model.tests, which shares no code with the real one. It also confirms the habits, the book's pars, and the solver's answers from partway through a call.
 
 - **That a sequence is always found.** It is for every number of two to four digits, a sample of longer ones, and a year of daily numbers. One run by hand found one for every number of five or six digits. Another, with a copy of the search in C, did for all those of seven, and the hardest needed 107,108 of the 200,000 positions that are allowed. The copy and the real search agreed exactly on the 304 hardest and 2,000 others. The gate tries the three hardest, and those runs would need repeating if the habits or the search changed.
-- **The handlers.** They have to pass each key to the current try, replace that only with a fresh one for the right errand, keep it and its plan in the tab after each change, and save its score when it connects. Random sessions of presses, pencilling, hints, restarts, reloads and copied links are compared with the plain telephone after every step, saved records included.
+- **The handlers.** They have to pass each key to the current try, replace that only with a fresh one for the right number, keep it and its plan in the tab after each change, and save its score when it connects. Random sessions of presses, pencilling, hints, restarts, reloads and copied links are compared with the plain telephone after every step, saved records included.
 - **The phone book's list.** Its pars come from the same solver as the page is built, and a test compares them with the puzzles'. Choosing the next call and the number of the day, and reading a typed number, are tested too.
 - **All that the page shows.** Page tests read back the layout, the display, the arrows, the captions and the scores. They play the whole book, and try the keyboard, touch, a second press of Call, two tabs, full storage, damaged records, altered tries and plans, broken links, and reloads after a link.
 - **The fit on a phone, and the arrows.** Chromium measures every call in the book, the longest captions and cards, and tries of 1,200 presses, at each of the three sizes. It also measures the pencil's longest count and captions there, double-taps its buttons, and opens and copies a link of 40 presses. All 132 possible arrows are compared with the labels of keys that are at rest. Both use the fonts of the machine that runs the tests, and no real phone has been tried.
