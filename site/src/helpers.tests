@@ -1,5 +1,5 @@
 // Steps and questions that the page tests share.
-import test_tabs { BrowserTab, css, open_blank_tab }
+import test_tabs { BrowserTab, css, open_blank_tab, wait }
 import ./book
 import ./number
 import ./phone { keys }
@@ -25,6 +25,17 @@ pub fn dial(tab: BrowserTab, presses: Str) {
     button = button_for(key.label())
     if tab.attribute(button, "aria-disabled") == "true" { panic("{key.label()} is out of reach") }
     tab.click(button)
+  }
+}
+
+// Both taps go to the same place, whatever is there by the second.
+pub fn double_tap(tab: BrowserTab, label: Str, gap: Duration) {
+  (room, button) = (tab.bounding_box(css(".room")), tab.bounding_box(label))
+  (x, y) = (button.x + button.width / 2.0 - room.x, button.y + button.height / 2.0 - room.y)
+  for _ in 0..2 {
+    tab.finger_down(css(".room"), x, y)
+    tab.finger_up()
+    wait(gap)
   }
 }
 

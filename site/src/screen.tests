@@ -7,7 +7,7 @@ import ./attempt { Kept }
 import ./book
 import ./directory
 import ./helpers {
-  address_in, button_for, caption, count, finish_the_book, miniature, quiet_tab, stars_won, tally,
+  address_in, button_for, caption, count, double_tap, finish_the_book, miniature, quiet_tab, stars_won, tally,
 }
 import ./keypad { Key }
 import ./number
@@ -174,17 +174,6 @@ test "the longest captions fit" {
   tab.tap(button_for("Erase"))
   expect caption(tab)[0] == "Erase takes off a digit, and moves no keys."
   expect_to_fit(tab, screen)
-}
-
-// Both taps go to the same place, whatever is there by the second.
-fn double_tap(tab: BrowserTab, label: Str, gap: Duration) {
-  (room, button) = (tab.bounding_box(css(".room")), tab.bounding_box(label))
-  (x, y) = (button.x + button.width / 2.0 - room.x, button.y + button.height / 2.0 - room.y)
-  for _ in 0..2 {
-    tab.finger_down(css(".room"), x, y)
-    tab.finger_up()
-    wait(gap)
-  }
 }
 
 test "a call is worked out in pencil on the one screen, and a double tap on Dial it is no hint" {
