@@ -1,6 +1,7 @@
 // A real press is made only when the player means one.
+import random
 import test_tabs { BrowserTab, css, wait }
-import ./helpers { button_for, caption, count, dial, display, double_tap, note, quiet_tab }
+import ./helpers { button_for, caption, count, dial, display, double_tap, note, quiet_tab, tally }
 
 with test_tabs
 
@@ -58,4 +59,58 @@ test "a double tap on Next call leaves no key that one tap presses unannounced" 
 
   tab.tap(button_for("8"))
   expect count(tab) == "1 / par 5"
+}
+
+// What may come between two taps.
+type Interlude = nothing | focus | hover | help | hint | pencil | typing | restart | reload
+
+fn sit_through(tab: BrowserTab, interlude: Interlude, spot: Str) {
+  match interlude {
+    :nothing => {}
+    :focus => tab.focus(spot)
+    :hover => tab.hover(spot)
+    :help => for key in ["?", "escape"] { tab.press(key) }
+    :hint => tab.press("o")
+    :pencil => tab.press("p")
+    :typing => tab.press("5")
+    :restart => tab.press("r")
+    :reload => tab.reload()
+  }
+}
+
+// The real presses, and the pencilled ones.
+fn press_counts(tab: BrowserTab) -> (Int, Int) {
+  (tally(tab)[0].to_int() else panic("no count"), tab.count(css(".trail .pencilled")))
+}
+
+test "whatever came before it, a tap makes a real press just when the caption said that it would" {
+  set_time_limit(2m)
+  var rng = random.new(each(0..4))
+  tab = open_by_touch("/?dial=1066")
+
+  // The middle key is mostly in reach, and taps often come back to the same spot.
+  var place = 5
+  for _ in 0..40 {
+    if rng.below(3) == 0 {
+      place = if rng.below(2) == 0 { 5 } else { 1 + rng.below(12) }
+    }
+
+    spot = css(".spots :nth-child({place})")
+    if rng.below(2) == 0 {
+      sit_through(tab, Interlude.all[rng.below(Interlude.all.size)], spot)
+    }
+
+    label = tab.name_of(spot)
+    is_lit = tab.attribute(spot, "aria-disabled") != "true"
+    is_pencil_up = tab.attribute("Pencil", "aria-pressed") == "true"
+    (was_invited, (real, pencilled)) = (invites_a_tap(tab, label), press_counts(tab))
+    tab.tap(spot)
+    if is_lit and is_pencil_up {
+      expect press_counts(tab) == (real, pencilled + 1) and not was_invited
+    } else if was_invited {
+      expect press_counts(tab).0 == real + 1
+    } else {
+      expect press_counts(tab) == (real, pencilled) and invites_a_tap(tab, label) == is_lit
+    }
+  }
 }
