@@ -14,7 +14,7 @@ pub view Caption() {
       <p>{remarks.about_key(key)}</p>
       <p class="need">
         {remarks.about_outlook(next)}
-        if peek.is_by_touch { " Tap again to press." }
+        if peek.tapped_key == some(key) { " Tap again to press." }
       </p>
     } else if game.advice is some(advice) {
       <p>"The operator says:"</p>

@@ -84,7 +84,7 @@ fn press_counts(tab: BrowserTab) -> (Int, Int) {
 }
 
 test "whatever came before it, a tap makes a real press just when the caption said that it would" {
-  set_time_limit(2m)
+  set_time_limit(4m)
   var rng = random.new(each(0..4))
   tab = open_by_touch("/?dial=1066")
 

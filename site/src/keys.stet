@@ -33,17 +33,22 @@ pub view Keys() {
 // A mouse or the focus looks ahead by resting on a key. A touch can't rest, so its first tap looks,
 // except in pencil, where a press can be rubbed out.
 view SpotButton(spot: Spot, holds: Key) {
-  var is_first_tap = false
+  var is_touched = false
 
   fn click() {
-    if @is_first_tap {
+    is_first_tap = @is_touched
+      and not game.is_pencil_up
+      and game.shown_phone.can_press(holds)
+      and peek.tapped_key != some(holds)
+
+    if is_first_tap {
       peek.look_at(spot, by_touch: true)
     } else {
       peek.look_away()
       game.press(holds)
     }
 
-    @is_first_tap = false
+    @is_touched = false
   }
 
   <button
@@ -55,13 +60,8 @@ view SpotButton(spot: Spot, holds: Key) {
     on.pointerleave={if not event.touch { peek.look_away() }}
     on.focus={peek.look_at(spot)}
     on.blur={peek.look_away()}
-    on.pointerdown={
-      @is_first_tap = event.touch
-        and not game.is_pencil_up
-        and game.shown_phone.can_press(holds)
-        and peek.key != some(holds)
-    }
-    on.pointercancel={@is_first_tap = false}
+    on.pointerdown={@is_touched = event.touch}
+    on.pointercancel={@is_touched = false}
     on.click={click()}
   ></button>
 }

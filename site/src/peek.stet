@@ -20,7 +20,8 @@ pub live outlook: Phone? = match @key {
   else => none
 }
 
-pub live is_by_touch = @look?.by_touch else false
+// The key of which the caption says "Tap again to press." No tap makes a real press of another.
+pub live tapped_key: Key? = if @look?.by_touch == some(true) { @key } else { none }
 
 pub fn look_at(spot: Spot, by_touch: Bool = false) {
   @look = Look { spot, phone: game.shown_phone, by_touch }
