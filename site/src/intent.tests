@@ -114,3 +114,32 @@ test "whatever came before it, a tap makes a real press just when the caption sa
     }
   }
 }
+
+fn open_quietly(address: Str) -> BrowserTab {
+  tab = quiet_tab()
+  tab.visit(address)
+  tab
+}
+
+fn type_747_in_the_book(tab: BrowserTab) {
+  tab.press("b")
+  tab.type("Any other number", "747")
+  tab.press("enter")
+}
+
+fn choose_the_airport(tab: BrowserTab) {
+  tab.press("b")
+  tab.press_in(css(".entry", showing: "The airport"), "enter")
+}
+
+test "a second Enter in the phone book presses no key in the new call" {
+  (is_typed, gap) = (each(true, false), each(0s, 2s))
+  tab = open_quietly("/?dial=589")
+  dial(tab, "5")
+  if is_typed { type_747_in_the_book(tab) } else { choose_the_airport(tab) }
+  wait(gap)
+  for key in ["enter", "space"] { tab.press(key) }
+  expect note(tab)[2] == "747" and display(tab) == "" and count(tab) == "0 / par 8"
+  tab.press("7")
+  expect display(tab) == "7" and count(tab) == "1 / par 8"
+}
