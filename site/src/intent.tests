@@ -143,3 +143,51 @@ test "a second Enter in the phone book presses no key in the new call" {
   tab.press("7")
   expect display(tab) == "7" and count(tab) == "1 / par 8"
 }
+
+type Opening = typed_number | book_entry | start_over | next_call | dial_again
+
+fn open_a_call(tab: BrowserTab, opening: Opening) {
+  match opening {
+    :typed_number => type_747_in_the_book(tab)
+    :book_entry => choose_the_airport(tab)
+    :start_over => tab.press("r")
+    :next_call | :dial_again => {
+      for key in ["8", "9", "c"] { tab.press(key) }
+      wait(1s)
+      tab.press_in(if opening == :next_call { "Next call" } else { "Dial again" }, "enter")
+    }
+  }
+}
+
+test "however a call is opened, and wherever the focus was, Enter and Space leave it untouched" {
+  set_time_limit(4m)
+  (opening, key) = (each(Opening.all), each("enter", "space"))
+  tab = open_quietly("/")
+  for control in [
+    button_for("5"), button_for("8"), button_for("Call"), "Pencil", "Copy my presses", "Start over",
+    "Ask the operator", "Phone book",
+  ] {
+    tab.visit("/?dial=589")
+    for typed in ["r", "5"] { tab.press(typed) }
+    tab.focus(control)
+    open_a_call(tab, opening)
+    tab.press(key)
+
+    // That's disabled just when there's no press, hint or pencil.
+    expect tab.is_disabled("Start over") and display(tab) == ""
+  }
+}
+
+test "in a new call, a key can be reached by Tab and pressed by Enter or Space" {
+  set_time_limit(2m)
+  (opening, key) = (each(Opening.all), each("enter", "space"))
+  tab = open_quietly("/?dial=589")
+  dial(tab, "5")
+  open_a_call(tab, opening)
+  for _ in 0..30 {
+    if not tab.is_focused(button_for("4")) { tab.press("tab") }
+  }
+
+  for _ in 0..2 { tab.press(key) }
+  expect display(tab) == "[41]"
+}
