@@ -32,6 +32,7 @@ The brief is SPEC.md. Where it's silent, these hold.
 - A saved record that can't be read is left out, and the others are kept. If the saved text isn't JSON, as when it's been cut short, the page starts with none. Either way a notice stays at the top until the records are next saved, and that save sets the old text aside under `restless-telephone.records.unread`, if there's room.
 - If a hint would take too long to find, the operator gives up after under a second, and tells you to start over. That never happens to a player who can make par, or who has just followed a hint and not reloaded since. In the book it takes at least five presses, but on the hardest numbers of seven digits one wrong digit can do it.
 - With the pencil down, a tap presses a key only if the caption is about that key and says "Tap again to press." Any other tap on a lit key only looks.
+- In a call that has just been opened or started over, Enter and Space press no key until the player has gone to one in that call. Nor do they ask the operator or pick up the pencil. Typing works at once.
 - The arrows that show a key's moves keep clear of every digit and word. A long one runs along the gaps between the keys.
 - On a phone the whole game is on the first screen, upright or sideways, and the keys don't shift. It's made to fit 360 by 640, 390 by 664 and 844 by 390, with keys of at least 44 pixels. A much smaller screen has to scroll.
 

@@ -61,7 +61,7 @@ view Page() {
     <main>
       <Note/>
       <section class="stage" aria-label="Telephone"><Telephone/><Caption/></section>
-      <Progress/>
+      <Progress key={game.try_number}/>
       <Outlook/>
       <HabitList/>
     </main>

@@ -29,6 +29,10 @@ pub live are_records_damaged = @saved_whole.is_unreadable
 
 var current = opening_worksheet(@records)
 
+// The controls that act on a try have this as their key. Each try then gets its own, and the focus
+// can't stay on one, or come back to it from a dialog, for an Enter that wasn't meant for it.
+pub var try_number = 0
+
 pub live errand = @current.attempt.errand
 pub live phone = @current.attempt.phone
 pub live dialer = @current.attempt.dialer
@@ -129,17 +133,21 @@ task settle_link {
 
 fn put_number_in_address() { router.replace("?dial={number.written(@phone.number)}") }
 
+fn begin(take fresh: Attempt) {
+  @current = Worksheet(fresh)
+  @try_number += 1
+  keep_try()
+}
+
 pub fn open(take chosen: Errand) {
   demonstrate.stop()
-  @current = Worksheet(Attempt(chosen))
+  begin(Attempt(chosen))
   put_number_in_address()
-  keep_try()
 }
 
 pub fn start_over() {
   demonstrate.stop()
-  @current = Worksheet(Attempt(@errand))
-  keep_try()
+  begin(Attempt(@errand))
 }
 
 pub fn press(key: Key) {
@@ -183,8 +191,7 @@ pub fn ask_operator() {
 pub action demonstrate() {
   restart if running
 
-  @current = Worksheet(Attempt.by_operator(@errand))
-  keep_try()
+  begin(Attempt.by_operator(@errand))
   while not @phone.is_connected {
     await sleep(demonstration_pace)
     made = @current.show_next_press() else return
