@@ -1,3 +1,4 @@
+import tasks
 import ./book
 import ./keypad { Spot }
 import ./model { model_of }
@@ -37,4 +38,20 @@ test "a tangle that would take too long to search gets the advice to start over"
   goal = Puzzle.of([8, 6, 7, 5, 3, 0, 9]) else panic("no route")
   expect first_advice(goal, dialing("8675309", "76554616849173")) == :start_over
   expect first_advice(goal, dialing("8675309")) == :press(:digit(8), 14)
+}
+
+// A search's memory is the same on every machine, and its time goes with that.
+const memory_for_asking = 320 << 20
+
+fn advice_within_memory(goal: Puzzle, phone: Phone) -> Advice {
+  tasks.isolated(
+    limits: tasks.Limits { memory: memory_for_asking },
+    () => first_advice(goal, phone),
+  )
+}
+
+test "the operator answers after 2,000 presses, in the memory that a short try needs" {
+  goal = Puzzle.of([8, 6, 7, 5, 3, 0, 9]) else panic("no route")
+  expect advice_within_memory(goal, dialing("8675309", "2855")) == :press(:digit(8), 22)
+  expect advice_within_memory(goal, dialing("8675309", "5".repeat(2000))) == :start_over
 }
