@@ -57,11 +57,17 @@ fn rings(layout: [u8], spot: Int) -> List<List<Int>> {
   }
 }
 
+// How many of the display's digits needn't be erased.
+pub fn Model.kept_count(self) -> Int {
+  var kept = min(@display.size, @number.size)
+  while not @number.bytes.starts_with(@display.bytes[..kept]) { kept -= 1 }
+  kept
+}
+
 // Tries every sequence of at most this many presses, unless there are too few left for the display.
 pub fn Model.can_finish_within(self, presses: Int) -> Bool {
   if @is_connected { return true }
-  var kept = @display.size
-  while not @number.bytes.starts_with(@display.bytes[..kept]) { kept -= 1 }
+  kept = @kept_count()
   if presses <= (@display.size - kept) + (@number.size - kept) { return false }
   reach[@finger].any(spot => @after(spot) is some(next) and next.can_finish_within(presses - 1))
 }
