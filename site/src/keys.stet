@@ -22,7 +22,13 @@ pub view Keys() {
         <Arrows key={next.finger} before={game.shown_phone.keypad} after={next.keypad}/>
       }
     </svg>
-    <div key={game.try_number} class="spots" role="group" aria-label="Keypad" inert={game.phone.is_connected}>
+    <div
+      key={game.try_number}
+      class="spots"
+      role="group"
+      aria-label="Keypad"
+      inert={game.phone.is_connected}
+    >
       for spot, key in game.shown_phone.keypad.keys key spot {
         <SpotButton spot={spot} holds={key}/>
       }

@@ -7,7 +7,8 @@ import ./attempt { Kept }
 import ./book
 import ./directory
 import ./helpers {
-  address_in, button_for, caption, count, double_tap, finish_the_book, miniature, quiet_tab, stars_won, tally,
+  address_in, button_for, caption, count, double_tap, finish_the_book, miniature, quiet_tab,
+  stars_won, tally,
 }
 import ./keypad { Key }
 import ./number
