@@ -1,5 +1,8 @@
+import json
 import test_tabs { BrowserTab, css, open_tab, wait }
-import ./helpers { button_for, caption, dial, display, layout, note, stars_won, tally }
+import ./attempt { Kept }
+import ./helpers { button_for, caption, count, dial, display, layout, note, stars_won, tally }
+import ./phone { keys }
 
 with test_tabs
 
@@ -89,6 +92,19 @@ test "starting over forgets the operator's help" {
   expect tab.count(css(".advised")) == 0
   dial(tab, "589C")
   expect stars_won(tab) == 3
+}
+
+test "the operator answers after 2,000 presses, and again after starting over" {
+  set_time_limit(2m)
+  tab = open_tab("/")
+  kept = Kept { number: [8, 6, 7, 5, 3, 0, 9], presses: keys("5".repeat(2000)), had_hint: false }
+  tab.store(:session, "restless-telephone.try", json.encode(kept))
+  tab.reload()
+  tab.press("o")
+  expect caption(tab)[1] == "What a tangle! You’d do best to start over."
+  expect count(tab) == "2000 / par 14"
+  for key in ["r", "2", "8", "5", "5", "o"] { tab.press(key) }
+  expect caption(tab)[1] == "Press 8. You’re 22 presses from an answer."
 }
 
 fn start_watching() -> BrowserTab {

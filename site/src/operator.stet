@@ -6,8 +6,8 @@ import ./solver
 
 part proofs/operator
 
-// A search of this many positions takes under a second in a browser. The operator only looks any
-// further for a player who may yet make par.
+// A search of this many positions holds up the page only briefly, however long the try. The
+// operator only looks any further for a player who may yet make par.
 const budget = 50_000
 
 // `remaining` counts this press too.

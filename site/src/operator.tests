@@ -41,8 +41,9 @@ test "a tangle that would take too long to search gets the advice to start over"
   expect first_advice(goal, dialing("8675309")) == :press(:digit(8), 14)
 }
 
-// A search's memory is the same on every machine, and its time goes with that.
-const memory_for_asking = 320 << 20
+// A hard try of four presses needs three quarters of this. Unlike time, memory is the same on every
+// machine.
+const memory_for_asking = 48 << 20
 
 fn advice_within_memory(goal: Puzzle, phone: Phone) -> Advice {
   tasks.isolated(

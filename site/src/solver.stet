@@ -1,5 +1,6 @@
 // Finds the fewest presses that complete a call, by an A* search.
-import ./keypad { Digit, Key, Keypad, Spot }
+import ./habit { habit_of }
+import ./keypad { Digit, Key, Keypad, Spot, reaches }
 import ./phone { Phone }
 import ./rules { State, can_finish_in, dials, is_quickest_finish, played }
 
@@ -9,8 +10,21 @@ part proofs/solver
 const default_budget = 200_000
 
 // All that matters about a telephone for what can happen next. Wrong digits are only counted, since
-// each takes one press of Erase whatever it is.
-type Position { keypad: Keypad, finger: Spot, right_count: Int, wrong_count: Int }
+// each takes one press of Erase whatever it is. So a position is no larger in a long try.
+type Position {
+  keypad: Keypad,
+  finger: Spot,
+  right_count: Int,
+  wrong_count: Int,
+  is_connected: Bool,
+}
+
+// The presses since the search began: none, or one at a spot after an earlier stop. Most routes are
+// never tried, so where one ends isn't worked out until it is.
+type Route = empty | onward(Frozen<Stop>, Spot)
+
+// A position that the search has gone on from, and how it got there.
+type Stop { position: Position, route: Route }
 
 // Returns the presses that finish the call from here, or none if the search gave up. It goes over
 // its budget if it has to, to try every way of making the whole call in `sure_within` presses.
@@ -24,54 +38,53 @@ pub fn shortest_route(
 
   var seen = Set<Position>()
 
-  // The telephones still to be tried, by the fewest presses in which each could finish.
-  var waiting = Map<Int, List<Phone>>()
+  // The routes still to be tried, by the fewest presses in which each could finish.
+  var waiting = Map<Int, List<Route>>()
   var bound = least_total(start)
-  waiting[bound] = [start]
+  waiting[bound] = [:empty]
 
   // For the proof, the visits that have been gone on from, and all that have ever waited.
   spec var tried: List<Visit> = []
   spec var found: List<Visit> = [visit_of(start)]
   while bound <= sure_within
-      or (seen.size < budget and waiting.any((_, phones) => not phones.is_empty())) {
+      or (seen.size < budget and waiting.any((_, routes) => not routes.is_empty())) {
     invariant is_filed(start, waiting, bound)
     invariant every position in seen {
       any visit in tried { visit.place == position.place() }
     }
 
     invariant found.has(visit_of(start))
-    invariant none_is_lost(start.number, found, tried, waiting)
+    invariant none_is_lost(start, found, tried, waiting)
     invariant all_keys_are_tried(start.number, found, tried, bound)
 
     // Every lower total has been used up, so a call that connects now is a shortest one.
     proof nothing_beats_the_bound(start, tried, bound)
-    phone = waiting.get_or_insert(bound, []).pop() else {
+    route = waiting.get_or_insert(bound, []).pop() else {
       bound += 1
       continue
     }
 
-    if phone.is_connected { return phone.presses[start.presses.size..] }
-    position = position_of(phone)
+    spec visit = route.visit(start)
+    position = route.end(start)
+    if position.is_connected { return route.keys() }
     if seen.has(position) { continue }
     seen.add(position)
-    spec visit = visit_of(phone)
     spec found_before = found
     spec tried = tried + [visit]
-    for at, key in phone.keypad.keys {
+    stop = Frozen.of(Stop { position, route })
+    for spot, key in stop.position.keypad.keys {
       invariant is_filed(start, waiting, bound)
-      invariant none_is_lost(start.number, found, tried, waiting)
+      invariant none_is_lost(start, found, tried, waiting)
       invariant every earlier in found_before { found.has(earlier) }
-      invariant every done in phone.keypad.keys[..at] {
+      invariant every done in stop.position.keypad.keys[..spot] {
         if visit.place.allows(done) { found.has(visit.after(start.number, done)) }
       }
 
-      if not phone.can_press(key) { continue }
-      next = phone.after(key)
-      proof places_follow_states(start.number, phone.state(), key)
-      proof no_press_lowers_the_total(start.number, visit, key)
-      prove visit_of(next) == visit.after(start.number, key)
-      spec found = found + [visit_of(next)]
-      waiting.get_or_insert(least_total(next), []).push(next)
+      if not reaches(stop.position.finger, spot) { continue }
+      next = Route.onward(stop, spot)
+      prove next.visit(start) == visit.after(start.number, key)
+      spec found = found + [next.visit(start)]
+      waiting.get_or_insert(bound + stop.position.detour(start.number, key), []).push(next)
     }
   }
 
@@ -91,12 +104,68 @@ pub fn least_total(phone: Phone) -> Int {
 }
 
 fn position_of(phone: Phone) -> Position {
-  claim if not phone.is_connected { result.place() == visit_of(phone).place }
+  claim result.place() == visit_of(phone).place
 
   Position {
     keypad: phone.keypad,
     finger: phone.finger,
     right_count: phone.right_count(),
     wrong_count: phone.wrong_count(),
+    is_connected: phone.is_connected,
   }
+}
+
+fn Position.needs(self, number: [Digit], key: Key) -> Bool {
+  match key {
+    :digit(digit) => @wrong_count == 0 and number.get(@right_count) == some(digit)
+    :erase => @wrong_count > 0
+    :call => @wrong_count == 0 and @right_count == number.size
+  }
+}
+
+// How much a press of this key adds to the least total. One that has to be made good counts twice.
+fn Position.detour(self, number: [Digit], key: Key) -> Int {
+  if @needs(number, key) { return 0 }
+  if key is :digit(_) or (key is :erase and @right_count > 0) { 2 } else { 1 }
+}
+
+// The position after a press at this spot.
+fn Position.after(self, number: [Digit], spot: Spot) -> Position {
+  claim result.place() == @place().after(number, @keypad.keys[spot])
+
+  key = @keypad.keys[spot]
+  is_needed = @needs(number, key)
+  var next = Position { ..self, finger: spot }
+  match key {
+    :digit(digit) => {
+      habit_of(digit).perform(edit next.keypad, spot)
+      if is_needed { next.right_count += 1 } else { next.wrong_count += 1 }
+    }
+    :erase if is_needed => next.wrong_count -= 1
+    :erase => next.right_count = max(@right_count - 1, 0)
+    :call => next.is_connected = is_needed
+  }
+
+  next
+}
+
+fn Route.end(self, start: Phone) -> Position {
+  claim result.place() == @visit(start).place
+
+  :onward(stop, spot) = self else return position_of(start)
+  stop.position.after(start.number, spot)
+}
+
+fn Route.keys(self) -> List<Key> {
+  claim result == @presses()
+
+  var keys = List<Key>(), rest = copy self
+  while rest is :onward(stop, spot) {
+    invariant rest.presses() + keys.reversed() == @presses()
+
+    keys.push(stop.position.keypad.keys[spot])
+    rest = stop.route
+  }
+
+  keys.reversed()
 }

@@ -5,7 +5,7 @@
 // which is connected, or leaves them for one that can't finish in fewer than `bound`.
 part of solver
 
-// A Position, with whether the call has connected and with no limit on its counts.
+// A Position, with no limit on its counts.
 spec data Place { keypad: Keypad, finger: Spot, right: Int, wrong: Int, is_connected: Bool }
 
 // A way of getting to a place, in this many presses from the start of the call.
@@ -39,7 +39,20 @@ spec fn Position.place(self) -> Place {
     finger: @finger,
     right: @right_count,
     wrong: @wrong_count,
-    is_connected: false,
+    is_connected: @is_connected,
+  }
+}
+
+spec fn Route.presses(self) -> [Key] {
+  :onward(stop, spot) = self else return []
+  stop.route.presses() + [stop.position.keypad.keys[spot]]
+}
+
+spec fn Route.visit(self, start: Phone) -> Visit {
+  :onward(stop, spot) = self else return visit_of(start)
+  Visit {
+    place: stop.position.place().after(start.number, stop.position.keypad.keys[spot]),
+    presses: start.presses.size + @presses().size,
   }
 }
 
@@ -156,34 +169,37 @@ pub proof fn nothing_beats_the_least_total(phone: Phone) {
   nothing_beats_the_bound(phone, [], least_total(phone))
 }
 
-spec fn is_waiting(number: [Digit], waiting: Map<Int, List<Phone>>, visit: Visit) -> Bool {
-  waiting.get(visit.total(number)) is some(phones)
-    and any phone in phones { visit_of(phone) == visit }
+spec fn is_waiting(start: Phone, waiting: Map<Int, List<Route>>, visit: Visit) -> Bool {
+  waiting.get(visit.total(start.number)) is some(routes)
+    and any route in routes { route.visit(start) == visit }
 }
 
-// Each waiting telephone carries on from the start, and is filed under its own total.
-spec fn is_filed(start: Phone, waiting: Map<Int, List<Phone>>, bound: Int) -> Bool {
-  every total, phones in waiting {
-    every phone in phones {
-      follows(start, phone) and visit_of(phone).total(start.number) == total and total >= bound
+// Each waiting route carries on from the start, and is filed under its own total.
+spec fn is_filed(start: Phone, waiting: Map<Int, List<Route>>, bound: Int) -> Bool {
+  every total, routes in waiting {
+    every route in routes {
+      leads_to(start, route.presses(), route.visit(start))
+        and route.visit(start).total(start.number) == total
+        and total >= bound
     }
   }
 }
 
-spec fn follows(start: Phone, phone: Phone) -> Bool {
-  phone.number == start.number
-    and start.presses.size <= phone.presses.size
-    and phone.presses[..start.presses.size] == start.presses
+// Whether the telephone would accept these presses, and they'd make that visit.
+spec fn leads_to(start: Phone, rest: [Key], visit: Visit) -> Bool {
+  played(start.number, start.presses + rest) is some(end)
+    and visit.place == place_of(start.number, end)
+    and visit.presses == start.presses.size + rest.size
 }
 
 // `found` has every visit that has ever waited. None of them is lost.
 spec fn none_is_lost(
-  number: [Digit],
+  start: Phone,
   found: [Visit],
   tried: [Visit],
-  waiting: Map<Int, List<Phone>>,
+  waiting: Map<Int, List<Route>>,
 ) -> Bool {
-  every visit in found { is_tried(tried, visit) or is_waiting(number, waiting, visit) }
+  every visit in found { is_tried(tried, visit) or is_waiting(start, waiting, visit) }
 }
 
 // Each key in reach of a tried place has led to a visit that was found.
