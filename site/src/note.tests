@@ -1,5 +1,6 @@
 // The list of presses, which scrolls when it's long.
-import test_tabs { BrowserTab, css }
+import random
+import test_tabs { BrowserTab, css, wait }
 import ./helpers { button_for, count, quiet_tab }
 
 with test_tabs
@@ -40,4 +41,51 @@ test "a pencilled press is in sight after thirty real ones" {
   tab.click("Pencil")
   tab.click(button_for("2"))
   expect count(tab) == "30 + 1 / par 4" and is_in_sight(tab, 31)
+}
+
+// The narrowest list is on a small phone that's held sideways. There even the empty places
+// overflow.
+test "after any change to the list its last press is in sight, and until then it stays scrolled" {
+  set_time_limit(4m)
+  (width, height) = each((1366, 768), (360, 640), (844, 390), (640, 400))
+  sent = each("", "5".repeat(30))
+  tab = open_at(width, height, "/?dial=3099477&plan={sent}")
+  var rng = random.new(width + sent.size)
+  for _ in 0..25 {
+    if rng.below(2) == 0 {
+      scroll_list(tab, if rng.below(3) == 0 { 500.0 } else { -500.0 })
+    }
+
+    (page, list, first) = (tab.bounding_box(css(".room")).y, list_of(tab), first_place(tab))
+    step = ["5", "5", "5", "5", "2", "p", "p", "u", "d", "reload"][rng.below(10)]
+    if step == "reload" { tab.reload() } else { tab.press(step) }
+    if list_of(tab) != list or step == "reload" {
+      expect list_of(tab).0 == 0 or is_in_sight(tab, list_of(tab).0)
+    } else {
+      expect first_place(tab) == first
+    }
+
+    expect step == "reload" or tab.bounding_box(css(".room")).y == page
+  }
+}
+
+// How many presses the list has, and how many of them are pencilled.
+fn list_of(tab: BrowserTab) -> (Int, Int) {
+  (tab.count(css(".trail li:not(.unused)")), tab.count(css(".trail .pencilled")))
+}
+
+// How far the list's first place is from the top of its frame.
+fn first_place(tab: BrowserTab) -> F64 {
+  tab.bounding_box(css(".trail > :first-child")).y - tab.bounding_box(css(".trail")).y
+}
+
+fn scroll_list(tab: BrowserTab, pixels: F64) { tab.scroll_by(css(".trail"), 0.0, pixels) }
+
+test "the player can scroll the list back, and the next press brings its end into sight again" {
+  tab = open_at(1366, 768, "/?dial=589&plan={"5".repeat(39)}")
+  scroll_list(tab, -500.0)
+  wait(2s)
+  expect is_in_sight(tab, 1) and not is_in_sight(tab, 39)
+  tab.press("d")
+  expect is_in_sight(tab, 39) and not is_in_sight(tab, 1)
 }
