@@ -34,6 +34,7 @@ The brief is SPEC.md. Where it's silent, these hold.
 - Asking takes hardly more time or memory in a long try than in a short one. No time is promised. The worst that was measured, over some 450 tries of 1 to 20,000 presses in Chromium, was 0.21 seconds and about 30 MB, for 9 and then 7 on 3099477. That took 0.75 seconds with the processor slowed fourfold.
 - With the pencil down, a tap presses a key only if the caption is about that key and says "Tap again to press." Any other tap on a lit key only looks.
 - In a call that has just been opened or started over, Enter and Space press no key until the player has gone to one in that call. Nor do they ask the operator or pick up the pencil. Typing works at once.
+- Whenever the list of presses changes, or comes back by a reload or a link, its last press is in sight within it. The player can scroll it back, and the page itself doesn't move.
 - The arrows that show a key's moves keep clear of every digit and word. A long one runs along the gaps between the keys.
 - On a phone the whole game is on the first screen, upright or sideways, and the keys don't shift. It's made to fit 360 by 640, 390 by 664 and 844 by 390, with keys of at least 44 pixels. A much smaller screen has to scroll.
 

@@ -25,7 +25,8 @@ dd :global(.stars) { font-size: 0.9rem }
 .presses { display: flex; align-items: start; gap: 4px }
 .copy { flex: 0 0 3.5rem; min-width: 0; height: auto; min-height: 1.65rem; padding: 0.1rem 0; border-radius: 7px; font-size: 0.7rem; line-height: 1.05; white-space: normal }
 
-.trail { display: flex; flex: 1; flex-wrap: wrap; gap: 4px; max-height: 6rem; margin: 0; padding: 0; overflow-y: auto; list-style: none }
+/* It scrolls by whole pixels, so it has one to spare under its last row. */
+.trail { display: flex; flex: 1; flex-wrap: wrap; gap: 4px; max-height: calc(6rem + 1px); margin: 0 0 -1px; padding: 0 0 1px; overflow-y: auto; list-style: none }
 
 .trail li {
   display: grid;

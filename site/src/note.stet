@@ -1,4 +1,5 @@
 // The note beside the telephone: who to call, and how the call is going.
+import browser
 import icons { Icon }
 import ./book
 import ./game
@@ -114,9 +115,20 @@ view CopyButton() {
 
 // The keys pressed so far, then the plan, and an empty place for each press that's left within par.
 view Trail() {
+  // `scroll_into_view` would move the page too, and `follow` would go on to the empty places.
+  task show_last_press {
+    restart on game.phone.presses.size, game.plan.size
+
+    await next_draw()
+    list = document.element("ol#trail")
+    last = list.children.get(game.phone.presses.size + game.plan.size - 1) else return
+    overhang = last.get_bounding_client_rect().bottom - list.get_bounding_client_rect().bottom
+    list.scroll_top += overhang.ceil()
+  }
+
   keys = game.phone.presses + game.plan
 
-  <ol class="trail" aria-label="Your presses">
+  <ol id="trail" class="trail" aria-label="Your presses">
     for i, key in keys key i {
       is_pencilled = i >= game.phone.presses.size
       <li

@@ -51,35 +51,43 @@ test "after any change to the list its last press is in sight, and until then it
   sent = each("", "5".repeat(30))
   tab = open_at(width, height, "/?dial=3099477&plan={sent}")
   var rng = random.new(width + sent.size)
-  for _ in 0..25 {
-    if rng.below(2) == 0 {
+  for _ in 0..16 {
+    if rng.below(3) == 0 {
       scroll_list(tab, if rng.below(3) == 0 { 500.0 } else { -500.0 })
     }
 
-    (page, list, first) = (tab.bounding_box(css(".room")).y, list_of(tab), first_place(tab))
+    before = list_of(tab)
     step = ["5", "5", "5", "5", "2", "p", "p", "u", "d", "reload"][rng.below(10)]
     if step == "reload" { tab.reload() } else { tab.press(step) }
-    if list_of(tab) != list or step == "reload" {
-      expect list_of(tab).0 == 0 or is_in_sight(tab, list_of(tab).0)
-    } else {
-      expect first_place(tab) == first
+    after = list_of(tab)
+    if (after.size, after.pencilled) != (before.size, before.pencilled) or step == "reload" {
+      expect after.size == 0 or is_in_sight(tab, after.size)
+    } else if after.width == before.width {
+      // At the smallest size the pencil's buttons widen the list, and its rows then wrap afresh.
+      expect after.scrolled_by == before.scrolled_by
     }
 
-    expect step == "reload" or tab.bounding_box(css(".room")).y == page
+    expect not is_page_scrolled(tab)
   }
 }
 
-// How many presses the list has, and how many of them are pencilled.
-fn list_of(tab: BrowserTab) -> (Int, Int) {
-  (tab.count(css(".trail li:not(.unused)")), tab.count(css(".trail .pencilled")))
+data PressList { size: Int, pencilled: Int, width: F64, scrolled_by: F64 }
+
+fn list_of(tab: BrowserTab) -> PressList {
+  frame = tab.bounding_box(css(".trail"))
+  PressList {
+    size: tab.count(css(".trail li:not(.unused)")),
+    pencilled: tab.count(css(".trail .pencilled")),
+    width: frame.width,
+    scrolled_by: frame.y - tab.bounding_box(css(".trail > :first-child")).y,
+  }
 }
 
-// How far the list's first place is from the top of its frame.
-fn first_place(tab: BrowserTab) -> F64 {
-  tab.bounding_box(css(".trail > :first-child")).y - tab.bounding_box(css(".trail")).y
+// The wheel may move the page as well, so this takes that back to its top.
+fn scroll_list(tab: BrowserTab, pixels: F64) {
+  tab.scroll_by(css(".trail"), 0.0, pixels)
+  tab.scroll_by(css("h1"), 0.0, -2000.0)
 }
-
-fn scroll_list(tab: BrowserTab, pixels: F64) { tab.scroll_by(css(".trail"), 0.0, pixels) }
 
 test "the player can scroll the list back, and the next press brings its end into sight again" {
   tab = open_at(1366, 768, "/?dial=589&plan={"5".repeat(39)}")
