@@ -42,9 +42,11 @@ fn holds(outer: BoundingBox, inner: BoundingBox) -> Bool {
 
 fn key_boxes(tab: BrowserTab) -> List<BoundingBox> { tab.bounding_boxes(css(".spots button")) }
 
-fn expect_to_fit(tab: BrowserTab, screen: Screen) {
-  window = BoundingBox { x: 0.0, y: 0.0, width: F64(screen.width), height: F64(screen.height) }
+fn window_of(screen: Screen) -> BoundingBox {
+  BoundingBox { x: 0.0, y: 0.0, width: F64(screen.width), height: F64(screen.height) }
+}
 
+fn expect_to_fit(tab: BrowserTab, screen: Screen) {
   // A step scrolls to its target if it has to.
   expect tab.bounding_box(css(".room")).y == 0.0 and not tab.overflows_horizontally(css("html"))
 
@@ -62,7 +64,7 @@ fn expect_to_fit(tab: BrowserTab, screen: Screen) {
 
   expect tab.is_visible(css(".miniature")) and tab.is_visible(css(".target"))
   for i, part in parts {
-    expect holds(window, part)
+    expect holds(window_of(screen), part)
     expect not parts[..i].any(other => other.overlaps(part))
   }
 
@@ -288,4 +290,29 @@ test "a link's longest plan fits, and can be copied without shifting the keys" {
   expect address_in(tab.copied() else "") == address
   scrolled = tab.bounding_box(css(".room")).y
   expect key_boxes(tab).map(key => BoundingBox { ..key, y: key.y - scrolled }) == before
+}
+
+const save_failure = "Your changes couldn't be saved on this device."
+
+// The message is on the first screen, and clear of the game and of every other button.
+fn expect_the_failure_to_cover_nothing(tab: BrowserTab, screen: Screen) {
+  message = tab.bounding_box(css("[role=alert]", showing: save_failure))
+  expect holds(window_of(screen), message)
+  parts = ".spots button, .display, .caption, .note, .actions button, nav button, .answer"
+  expect not tab.bounding_boxes(css(parts)).any(part => part.overlaps(message))
+  expect_to_fit(tab, screen)
+}
+
+test "the message that a record couldn't be saved covers nothing in the next call" {
+  set_time_limit(2m)
+  screen = each(Screen.all)
+  tab = open_on(screen, "/?dial=589")
+  before = key_boxes(tab)
+  tab.set_storage_full(true)
+  for key in ["5", "8", "9", "c"] { tab.press(key) }
+  wait(1s)
+  tab.press("enter")
+  wait(15s)
+  expect count(tab) == "0 / par 5" and tab.is_visible(save_failure) and key_boxes(tab) == before
+  expect_the_failure_to_cover_nothing(tab, screen)
 }
