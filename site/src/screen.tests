@@ -316,3 +316,26 @@ test "the message that a record couldn't be saved covers nothing in the next cal
   expect count(tab) == "0 / par 5" and tab.is_visible(save_failure) and key_boxes(tab) == before
   expect_the_failure_to_cover_nothing(tab, screen)
 }
+
+// These are all that may write to storage, as a claim in app.stet says. A try is kept silently.
+type Saving = sound | record | both
+
+test "whatever can't be saved, the player is told, and nothing is covered or moved" {
+  set_time_limit(2m)
+  (screen, saving, is_damaged) = (each(Screen.all), each(Saving.all), each(false, true))
+  tab = open_on(screen, "/?dial=589")
+  before = key_boxes(tab)
+  if is_damaged { tab.store(:local, "restless-telephone.records", "damaged") }
+  tab.set_storage_full(true)
+  if saving != :record { tab.tap("Turn the sound on") }
+  if saving != :sound {
+    for key in ["5", "8", "9", "c"] { tab.press(key) }
+    wait(1s)
+    expect_the_failure_to_cover_nothing(tab, screen)
+    tab.press("r")
+  }
+
+  expect tab.is_visible("Some of your saved stars couldn't be read.") == is_damaged
+  expect key_boxes(tab) == before
+  expect_the_failure_to_cover_nothing(tab, screen)
+}
