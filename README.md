@@ -30,6 +30,7 @@ The brief is SPEC.md. Where it's silent, these hold.
 - A hint counts only in its own try. A player may take every hint, or watch the call in par, and then start over and copy it for three stars.
 - The best try at each number is kept in the browser: most stars, and then fewest presses. A browser that's killed can lose the last minute's.
 - A saved record that can't be read is left out, and the others are kept. If the saved text isn't JSON, as when it's been cut short, the page starts with none. Either way a notice stays at the top until the records are next saved, and that save sets the old text aside under `restless-telephone.records.unread`, if there's room.
+- If a record or the sound's setting can't be saved, a notice at the top says so until it next is. On a phone that takes the title's place, so it covers nothing and the keys don't shift.
 - If the operator finds no hint among 50,000 positions, they give up and tell you to start over. That never happens to a player who can make par, or who has just followed a hint and not reloaded since. In the book it takes at least five presses, but on the hardest numbers of seven digits one wrong digit can do it.
 - Asking takes hardly more time or memory in a long try than in a short one. No time is promised. The worst that was measured, over some 450 tries of 1 to 20,000 presses in Chromium, was 0.21 seconds and about 30 MB, for 9 and then 7 on 3099477. That took 0.75 seconds with the processor slowed fourfold.
 - With the pencil down, a tap presses a key only if the caption is about that key and says "Tap again to press." Any other tap on a lit key only looks.

@@ -49,7 +49,8 @@ body {
 h1 { margin: 0; font-size: clamp(1rem, 5.2vw, 1.9rem); white-space: nowrap }
 h1 em { display: inline-block; rotate: -4deg; color: var(--primary-text) }
 
-.notice { margin: 0; padding: 0.35rem 0.7rem }
+.notice { display: block; margin: 0; padding: 0.35rem 0.7rem }
+.notice p { margin: 0 }
 
 /* Where there's no room for both, the notice takes the title's place, so that nothing else moves. */
 @media (width < 68rem), (height < 30rem) {
@@ -110,6 +111,9 @@ main { display: grid; align-items: start; gap: 1rem 2rem; padding-top: 0.5rem }
   main { gap: 0.35rem 0.6rem; padding-top: 0.25rem }
   .stage { display: contents }
   .habits { grid-area: auto / 1 / auto / -1; margin-top: 0.25rem }
+
+  /* Two sentences may take four lines, which have to fit in the header. */
+  .notice:has(p + p) { padding: 0.05rem 0.4rem; font-size: 0.65rem; line-height: 1.1 }
 
   /* At the foot of the screen, a toast would cover the caption and the buttons. */
   .toasts { --toasts-inset: 0.25rem 0.75rem auto auto }

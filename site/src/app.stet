@@ -77,9 +77,7 @@ view Header() {
 
   <header>
     <h1>"The " <em>"Restless"</em> " Telephone"</h1>
-    if game.are_records_damaged {
-      <p class="notice alert warning" role="alert">"Some of your saved stars couldn't be read."</p>
-    }
+    <Notice/>
     <nav>
       <button aria-label="Phone book" on.click={@overlay = :book}>
         <Icon name={icons.book_user}/><span class="wide-only">"Phone book"</span>
@@ -97,4 +95,16 @@ view Header() {
       </button>
     </nav>
   </header>
+}
+
+// Stet's own message about a failed save would lie over the game, so that's said here instead.
+view Notice() {
+  live has_save_failed = game.has_save_failed or sound.has_save_failed
+
+  if game.are_records_damaged or @has_save_failed {
+    <div class="notice alert warning" role="alert">
+      if game.are_records_damaged { <p>"Some of your saved stars couldn't be read."</p> }
+      if @has_save_failed { <p>"Your changes couldn't be saved on this device."</p> }
+    </div>
+  }
 }

@@ -20,8 +20,9 @@ const records_key = "restless-telephone.records"
 const try_key = "restless-telephone.try"
 const plan_key = "restless-telephone.plan"
 
-live saved = storage.slot(records_key, Records(), from_text: score.salvage)
+live saved = storage.slot(records_key, Records(), from_text: score.salvage, shows_notice: false)
 pub live records = @saved.value
+pub live has_save_failed = @saved.has_failed
 
 // This slot reads the same text all or nothing, which tells whether any of it was left out.
 live saved_whole = storage.slot(records_key, Records())

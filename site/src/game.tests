@@ -186,3 +186,27 @@ test "a record that couldn't be saved is reported, and is saved with the next on
   tab.click("Phone book")
   expect tab.texts(css(".total")) == ["6 of 54 stars"]
 }
+
+test "the notice of a failed save stays until that save has been made" {
+  notice = "Your changes couldn't be saved on this device."
+  tab = open_tab("/")
+  tab.set_storage_full(true)
+  for _ in 0..2 {
+    dial(tab, "589C")
+    tab.press("r")
+    expect tab.is_visible(notice)
+  }
+
+  tab.set_storage_full(false)
+  tab.click("Turn the sound off")
+  expect tab.is_visible(notice)
+  dial(tab, "589C")
+  expect not tab.is_visible(notice)
+
+  tab.set_storage_full(true)
+  tab.click("Turn the sound on")
+  expect tab.is_visible(notice)
+  tab.set_storage_full(false)
+  tab.click("Turn the sound off")
+  expect not tab.is_visible(notice)
+}

@@ -10,8 +10,9 @@ const column_pitches = [1209.0, 1336.0, 1477.0]
 // Some pitches that sound together. The times are in seconds.
 data Chord { pitches: List<F64>, delay: F64 = 0.0, length: F64 }
 
-live muting = storage.slot("restless-telephone.muted", false)
+live muting = storage.slot("restless-telephone.muted", false, shows_notice: false)
 pub live is_muted = @muting.value
+pub live has_save_failed = @muting.has_failed
 
 // A browser allows sound only after a click or a key press, so this is made for the first one.
 var audio: AudioContext? = none
