@@ -135,11 +135,14 @@ These hold for every number and every sequence of presses. site/src/rules.stet h
 
 Several of these tests use a plain telephone, in model.tests, which shares no code with the real one. It also confirms the habits, the book's pars, and the solver's answers from partway through a call.
 
-- **That a sequence is always found.** It is for every number of two to four digits, a sample of longer ones, and a year of daily numbers. One run by hand found one for every number of five or six digits. Another, with a copy of the search in C, did for all those of seven, and the hardest needed 107,108 of the 200,000 positions that are allowed. The copy and the real search agreed exactly on the 304 hardest and 2,000 others. The gate tries the three hardest, and those runs would need repeating if the habits or the search changed.
+- **That a sequence is always found.** It is for every number of two to four digits, a sample of longer ones, and a year of daily numbers. One run by hand found one for every number of five or six digits. Another, with a copy of the search in C, did for all those of seven, and the hardest needed 107,108 of the 200,000 positions that are allowed. The copy and the real search agreed exactly on the 304 hardest and 2,000 others. The gate tries the three hardest, and those runs would need repeating if the habits or the search's order changed.
+- **What asking costs.** Tries of up to 5,000 presses have to be answered in about the memory that a hard try of four needs, and their hints have to lead to an answer. Tries of up to 40 have to get a hint whenever a plain search of 50,000 positions finds one. The times were measured by hand.
+- **That a press is meant.** In random sessions, each tap is compared with what the caption said before it. Enter and Space are tried after each way of opening a call, with the focus left on each kind of control.
 - **The handlers.** They have to pass each key to the current try, replace that only with a fresh one for the right number, keep it and its plan in the tab after each change, and save its score when it connects. Random sessions of presses, pencilling, hints, restarts, reloads and copied links are compared with the plain telephone after every step, saved records included.
 - **The phone book's list.** Its pars come from the same solver as the page is built, and a test compares them with the puzzles'. Choosing the next call and the number of the day, and reading a typed number, are tested too.
 - **All that the page shows.** Page tests read back the layout, the display, the arrows, the captions and the scores. They play the whole book, and try the keyboard, touch, a second press of Call, two tabs, full storage, damaged records, altered tries and plans, broken links, and reloads after a link.
-- **The fit on a phone, and the arrows.** Chromium measures every call in the book, the longest captions and cards, and tries of 1,200 presses, at each of the three sizes. It also measures the pencil's longest count and captions there, double-taps its buttons, and opens and copies a link of 40 presses. All 132 possible arrows are compared with the labels of keys that are at rest. Both use the fonts of the machine that runs the tests, and no real phone has been tried.
+- **The list's last press.** Chromium measures it after random presses, pencilling, reloads and scrolling, at four sizes.
+- **The fit on a phone, and the arrows.** Chromium measures every call in the book, the longest captions and cards, the notices, and tries of 1,200 presses, at each of the three sizes. It also measures the pencil's longest count and captions there, double-taps its buttons, and opens and copies a link of 40 presses. All 132 possible arrows are compared with the labels of keys that are at rest. Both use the fonts of the machine that runs the tests, and no real phone has been tried.
 
 The touch tones' seven pitches are tested. The sound has been rendered and measured once by hand, but nobody has listened to it. That a pencilled press is silent, and that Dial it plays only the last tone, was checked once by hand. So was the message for a link that the browser won't copy, since a test's clipboard never refuses.
 
@@ -157,4 +160,4 @@ It's all in site/src.
 | The telephone | telephone, keys, key_art, arrows, grid, answer |
 | The rest of the page | app, note, caption, remarks, outlook, habit_list, book_dialog, help, commands, share, stars |
 
-The page uses Stet's look, icons, dialogs, toasts, tooltips and shortcuts. It leaves out the tabs, since the phone book's three chapters fit side by side, and extra/undo, since a plan is only a list of keys and has no redo.
+The page uses Stet's look, icons, dialogs, toasts, tooltips and shortcuts. It leaves out the tabs, since the phone book's three chapters fit side by side, and extra/undo, since a plan is only a list of keys and has no redo. It also leaves out storage's own message about a failed save, which covers the game on a phone, and `follow` for the list, whose end may be empty places.
