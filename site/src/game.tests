@@ -210,3 +210,31 @@ test "the notice of a failed save stays until that save has been made" {
   tab.click("Turn the sound off")
   expect not tab.is_visible(notice)
 }
+
+// This is the example in README.md.
+test "the diner takes one useful mistake" {
+  tab = open_tab("/?dial=86")
+  dial(tab, "86")
+  expect layout(tab) == "1 5 3 8 6 4 7 0 9 Erase 2 Call"
+  expect caption(tab)[1] == "You need Call, but it’s too far."
+  dial(tab, "0<C")
+  expect count(tab) == "5 / par 5" and stars_won(tab) == 3
+}
+
+test "the call after a stranger's is the first in the book, and the address follows" {
+  tab = open_tab("/?dial=112358")
+  dial(tab, "112358C")
+  wait(1s)
+  tab.click("Next call")
+  expect note(tab)[1] == "Grandma" and count(tab) == "0 / par 4" and tab.address() == "/?dial=589"
+}
+
+test "one wrong digit can be a tangle on the hardest numbers, and starting over mends it" {
+  set_time_limit(2m)
+  tab = open_tab("/?dial=9902377")
+  for key in ["4", "o"] { tab.press(key) }
+  expect caption(tab)[1] == "What a tangle! You’d do best to start over."
+  expect count(tab) == "1 / par 19"
+  for key in ["r", "o"] { tab.press(key) }
+  expect caption(tab)[1] == "Press 9. You’re 19 presses from an answer."
+}

@@ -191,3 +191,12 @@ test "in a new call, a key can be reached by Tab and pressed by Enter or Space" 
   for _ in 0..2 { tab.press(key) }
   expect display(tab) == "[41]"
 }
+
+test "closing a dialog gives the focus back to the key that had it" {
+  tab = open_quietly("/?dial=589")
+  dial(tab, "5")
+  for key in ["?", "escape"] { tab.press(key) }
+  expect count(tab) == "1 / par 4" and caption(tab)[0] == "5 spins the rim clockwise."
+  tab.press("enter")
+  expect display(tab) == "5[5]" and count(tab) == "2 / par 4"
+}

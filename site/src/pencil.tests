@@ -205,3 +205,16 @@ test "the airport's note mentions the pencil, and the help explains it" {
     expect tab.has_text(css(".help .shortcuts"), label)
   }
 }
+
+test "the operator's advice and the player's plan go their own ways, before and after a reload" {
+  tab = sketching("747", "74", "11")
+  tab.press("o")
+  expect caption(tab)[1] == "Press 5. You’re 6 presses from an answer."
+  expect count(tab) == "2 / par 8" and plan(tab) == "1 1"
+  tab.press("1")
+  for _ in 0..2 {
+    tab.press("o")
+    expect caption(tab)[1] == "Press 4. You’re 7 presses from an answer." and plan(tab) == "1"
+    tab.reload()
+  }
+}

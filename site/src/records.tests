@@ -134,3 +134,16 @@ test "a number that's been saved twice keeps its better record" {
   both = each("{better},{worse}", "{worse},{better}")
   expect total(open_with(`{"best":{` + both + "}}")) == "3 of 54 stars"
 }
+
+test "text that's set aside takes the place of any that was before" {
+  tab = open_with("first")
+  dial(tab, "589C")
+  expect tab.stored(:local, "{records_key}.unread") == some("first")
+  second = `{"best":{"589":{"stars":3,"presses":4},"24":7}}`
+  tab.store(:local, records_key, second)
+  tab.visit("/?dial=86")
+  expect tab.is_visible(notice)
+  dial(tab, "860<C")
+  expect not tab.is_visible(notice) and total(tab) == "6 of 54 stars"
+  expect tab.stored(:local, "{records_key}.unread") == some(second)
+}

@@ -246,3 +246,29 @@ test "a plan stays with its own tab, and goes with its try" {
   tab.reload()
   expect_fresh(tab, "747")
 }
+
+test "after a reload, the caption still says what the last press did" {
+  (presses, news) = each(
+    ("5", "5 spins the rim clockwise."),
+    ("580<", "Erased. The keys stay where they are."),
+    ("5<<", "Nothing to erase, but it’s somewhere to put a finger."),
+    ("580C", "Wrong number. Nobody answers."),
+  )
+
+  tab = open("/?dial=589")
+  dial(tab, presses)
+  tab.hover(css("h1"))
+  tab.reload()
+  expect caption(tab)[0] == news
+}
+
+test "a try and a plan come back from the text that earlier versions kept" {
+  tab = quiet_tab()
+  kept = `{"number":[7,4,7],"presses":[{"digit":7},{"digit":4}],"had_hint":true}`
+  rest = `"plan":[{"digit":5},{"digit":8},"erase","erase",{"digit":7},"call"],"is_pencil_up":true}`
+  tab.store(:session, try_key, kept)
+  tab.store(:session, plan_key, `{"follows":` + kept + "," + rest)
+  tab.visit("/")
+  expect count(tab) == "2 + 6 / par 8"
+  expect caption(tab) == ["That would connect in 8 presses, for one star."]
+}

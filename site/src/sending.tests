@@ -208,3 +208,23 @@ test "the help mentions the button" {
   tab.click("How to play")
   expect tab.has_text(css(".help ol"), "Copy my presses gives you a link")
 }
+
+test "a bad plan for another number drops the tab's try, and stays in the address" {
+  tab = open("/?dial=747")
+  for key in ["7", "4", "p", "5", "8"] { tab.press(key) }
+  tab.visit("/?dial=589&plan=5x")
+  expect note(tab)[2] == "589" and count(tab) == "0 / par 4" and messages(tab) == [bad_presses]
+  expect tab.address() == "/?dial=589&plan=5x"
+  tab.visit("/?dial=747")
+  expect count(tab) == "0 / par 8" and plan(tab) == ""
+}
+
+test "a number may have a hyphen, which the address loses only along with a plan" {
+  tab = open("/?dial=867-5309&plan=28")
+  expect note(tab)[1] == "Jenny" and count(tab) == "0 + 2 / par 14"
+  expect tab.address() == "/?dial=8675309"
+  expect copy_presses(tab).ends_with("/?dial=8675309&plan=28")
+  tab.visit("/?dial=867-5309")
+  expect count(tab) == "0 + 2 / par 14" and messages(tab) == []
+  expect tab.address() == "/?dial=867-5309"
+}
