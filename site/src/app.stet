@@ -16,6 +16,7 @@ import ./operator
 import ./outlook { Outlook }
 import ./peek
 import ./puzzle
+import ./records
 import ./score
 import ./solver
 import ./sound
@@ -99,11 +100,11 @@ view Header() {
 
 // Stet's own message about a failed save would lie over the game, so that's said here instead.
 view Notice() {
-  live has_save_failed = game.has_save_failed or sound.has_save_failed
+  live has_save_failed = records.has_save_failed or sound.has_save_failed
 
-  if game.are_records_damaged or @has_save_failed {
+  if records.are_damaged or @has_save_failed {
     <div class="notice alert warning" role="alert">
-      if game.are_records_damaged { <p>"Some of your saved stars couldn't be read."</p> }
+      if records.are_damaged { <p>"Some of your saved stars couldn't be read."</p> }
       if @has_save_failed { <p>"Your changes couldn't be saved on this device."</p> }
     </div>
   }

@@ -5,6 +5,7 @@ import ./book { Errand }
 import ./directory
 import ./game
 import ./number { Number }
+import ./records
 import ./stars { Stars }
 
 pub view BookDialog(on.close) {
@@ -18,7 +19,7 @@ pub view BookDialog(on.close) {
   <dialog.Dialog class="book" aria-label="Phone book" on.close={on.close()}>
     <header>
       <h2>"Phone book"</h2>
-      <p class="total muted">"{book.stars_earned(game.records)} of {3 * book.size} stars"</p>
+      <p class="total muted">"{book.stars_earned(records.all)} of {3 * book.size} stars"</p>
       <button class="ghost icon" aria-label="Close" on.click={on.close()}>
         <Icon name={icons.x}/>
       </button>
@@ -59,7 +60,7 @@ view Entry(name: Str, digits: Number, par: Int, on.choose) {
   >
     <b>{name}</b>
     <span class="detail">"{number.written(digits)} · par {par}"</span>
-    <Stars count={game.records.star_count(digits)}/>
+    <Stars count={records.all.star_count(digits)}/>
   </button>
 }
 

@@ -1,8 +1,7 @@
-// The call that's being made, and the player's records.
+// The call that's being made.
 import json
 import locale
 import router
-import storage
 import time
 import widgets/toasts
 import ./attempt { Attempt, Kept, Press }
@@ -11,24 +10,15 @@ import ./directory
 import ./keypad { Key }
 import ./link
 import ./number
-import ./score { Records }
+import ./records
 import ./sound
 import ./worksheet { KeptPlan, Worksheet }
 
 const demonstration_pace = 1200ms
-const records_key = "restless-telephone.records"
 const try_key = "restless-telephone.try"
 const plan_key = "restless-telephone.plan"
 
-live saved = storage.slot(records_key, Records(), from_text: score.salvage, shows_notice: false)
-pub live records = @saved.value
-pub live has_save_failed = @saved.has_failed
-
-// This slot reads the same text all or nothing, which tells whether any of it was left out.
-live saved_whole = storage.slot(records_key, Records())
-pub live are_records_damaged = @saved_whole.is_unreadable
-
-var current = opening_worksheet(@records)
+var current = opening_worksheet()
 
 // The controls that act on a try have this as their key. Each try then gets its own, and the focus
 // can't stay on one, or come back to it from a dialog, for an Enter that wasn't meant for it.
@@ -53,8 +43,8 @@ pub live last_press = @current.shown_press()
 pub live advice = @current.shown_advice()
 
 pub live par = @errand.puzzle.par()
-pub live best = @records.get(@phone.number)
-pub live next_listing = book.next_listing(@records, after: book.position_of(@phone.number))
+pub live best = records.all.get(@phone.number)
+pub live next_listing = book.next_listing(records.all, after: book.position_of(@phone.number))
 
 pub fn today() -> time.Date { locale.local_date(Clock.now()) else time.date(Clock.now()) }
 
@@ -65,7 +55,7 @@ fn linked_errand() -> Errand? {
 
 fn linked_plan() -> Text { router.query("plan") else "" }
 
-fn opening_worksheet(records: Records) -> Worksheet {
+fn opening_worksheet() -> Worksheet {
   claim never uses sound.play
   claim never uses Storage.set
 
@@ -73,8 +63,9 @@ fn opening_worksheet(records: Records) -> Worksheet {
   if linked is some(found) and link.open(found, linked_plan()) is some(sent) { return sent }
 
   kept = kept_try()
-  chosen =
-    linked else kept_errand(kept) else (book.next_listing(records) else book.listings[0]).errand()
+  chosen = linked
+    else kept_errand(kept)
+    else (book.next_listing(records.all) else book.listings[0]).errand()
 
   if kept is some(found) and Attempt.resume(chosen, found) is some(resumed) {
     return Worksheet.resume(resumed, kept_plan())
@@ -200,17 +191,4 @@ pub action demonstrate() {
   }
 }
 
-fn save_score() {
-  mend_records()
-  finished = copy @current.attempt
-  @saved.change(it => finished.add_score_to(edit it))
-}
-
-// The slot wouldn't do this. It sets aside only text that it can't read at all, and writes nothing
-// for a try that beats no record.
-fn mend_records() {
-  text = Storage.get(:local, records_key) else return
-  if json.try_decode<Records>(text) is not none { return }
-  _ = Storage.set(:local, "{records_key}.unread", text)
-  _ = Storage.set(:local, records_key, json.encode(score.salvage(text) else Records()))
-}
+fn save_score() { records.save_score_of(@current.attempt) }
