@@ -1,5 +1,6 @@
 // The card that covers the keypad once someone has answered.
 import icons { Icon }
+import ./address
 import ./game
 import ./number
 import ./score { Score }
@@ -70,7 +71,7 @@ fn verdict(presses: Int) -> Text {
 fn copy_challenge(earned: Score) {
   digits = number.written(game.phone.number)
   rating = "★".repeat(earned.stars) + "☆".repeat(3 - earned.stars)
-  link = "{share.page_address()}?dial={digits}"
+  link = address.of_call(game.phone.number)
   text = "I dialed {digits} on the Restless Telephone in {earned.presses} presses {rating} {link}"
   share.put_on_clipboard(text, link)
 }

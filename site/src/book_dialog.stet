@@ -9,7 +9,7 @@ import ./records
 import ./stars { Stars }
 
 pub view BookDialog(on.close) {
-  var daily = directory.daily_errand(game.today())
+  var daily = directory.daily_errand(directory.today())
 
   fn choose(errand: Errand) {
     game.open(errand)
@@ -74,7 +74,7 @@ view AnyNumber(on.found: Errand) {
       return
     }
 
-    match directory.look_up(wanted, game.today()) {
+    match directory.look_up(wanted, directory.today()) {
       some(errand) => on.found(errand)
       none => @problem = "The operator can’t find a way to dial that one."
     }

@@ -1,4 +1,5 @@
 // The numbers that aren't in the book: the day's own, and any that the player thinks of.
+import locale
 import random
 import time
 import ./book { Errand }
@@ -21,6 +22,8 @@ const greetings: List<Text> = [
   "Your call is important to us. We saw how hard you worked for it.",
 ]
 
+pub fn today() -> time.Date { locale.local_date(Clock.now()) else time.date(Clock.now()) }
+
 // Everyone gets the same number on the same date.
 pub fn daily_errand(date: time.Date) -> Errand {
   var rng = random.new(date.year * 10_000 + date.month * 100 + date.day)
@@ -38,12 +41,12 @@ pub fn daily_errand(date: time.Date) -> Errand {
 }
 
 // Returns none if no way to dial the number was found.
-pub fn look_up(wanted: Number, today: time.Date) -> Errand? {
+pub fn look_up(wanted: Number, date: time.Date) -> Errand? {
   claim if result is some(errand) { errand.puzzle.number == wanted }
   claim if result is none { Puzzle.of(wanted) is none }
 
   if book.position_of(wanted) is some(position) { return book.listings[position].errand() }
-  daily = daily_errand(today)
+  daily = daily_errand(date)
   if daily.puzzle.number == wanted { return daily }
   Errand {
     name: "A stranger",

@@ -1,15 +1,12 @@
 // The call that's being made.
 import json
-import locale
-import router
-import time
 import widgets/toasts
+import ./address
 import ./attempt { Attempt, Kept, Press }
 import ./book { Errand }
 import ./directory
 import ./keypad { Key }
 import ./link
-import ./number
 import ./records
 import ./sound
 import ./worksheet { KeptPlan, Worksheet }
@@ -18,6 +15,8 @@ const demonstration_pace = 1200ms
 const try_key = "restless-telephone.try"
 const plan_key = "restless-telephone.plan"
 
+// What the address asked for as the page loaded.
+var wish = address.read()
 var current = opening_worksheet()
 
 // The controls that act on a try have this as their key. Each try then gets its own, and the focus
@@ -46,26 +45,16 @@ pub live par = @errand.puzzle.par()
 pub live best = records.all.get(@phone.number)
 pub live next_listing = book.next_listing(records.all, after: book.position_of(@phone.number))
 
-pub fn today() -> time.Date { locale.local_date(Clock.now()) else time.date(Clock.now()) }
-
-// The address names the number, as in ?dial=404, so that a call can be sent to a friend.
-fn linked_errand() -> Errand? {
-  directory.look_up(try number.read(try router.query("dial")), today())
-}
-
-fn linked_plan() -> Text { router.query("plan") else "" }
-
 fn opening_worksheet() -> Worksheet {
   claim never uses sound.play
   claim never uses Storage.set
 
-  linked = linked_errand()
-  if linked is some(found) and link.open(found, linked_plan()) is some(sent) { return sent }
-
+  if @wish is :call_in_pencil(sent) { return sent }
   kept = kept_try()
-  chosen = linked
-    else kept_errand(kept)
-    else (book.next_listing(records.all) else book.listings[0]).errand()
+  chosen = match @wish {
+    :call(errand) | :call_with_bad_plan(errand) => errand
+    else => kept_errand(kept) else (book.next_listing(records.all) else book.listings[0]).errand()
+  }
 
   if kept is some(found) and Attempt.resume(chosen, found) is some(resumed) {
     return Worksheet.resume(resumed, kept_plan())
@@ -74,7 +63,7 @@ fn opening_worksheet() -> Worksheet {
   Worksheet(Attempt(chosen))
 }
 
-fn kept_errand(kept: Kept?) -> Errand? { directory.look_up(try kept?.number, today()) }
+fn kept_errand(kept: Kept?) -> Errand? { directory.look_up(try kept?.number, directory.today()) }
 
 fn kept_try() -> Kept? { json.try_decode<Kept>(try Storage.get(:session, try_key)) }
 
@@ -111,19 +100,17 @@ task settle_link {
   claim never uses save_score
   claim never uses sound.play
 
-  asked = router.query("dial") else return
-  if number.read(asked) != some(@phone.number) {
-    toasts.show("That link has no number that can be dialed.", kind: :warning)
-  } else if link.open(@errand, linked_plan()) is not none {
-    // The plan moves from the address to the tab, or a reload would take back presses and hints.
-    keep_try()
-    put_number_in_address()
-  } else if not linked_plan().is_empty() {
-    toasts.show("That link's presses can't be dialed.", kind: :warning)
+  match @wish {
+    :nothing | :call(_) => {}
+    :bad_number => toasts.show("That link has no number that can be dialed.", kind: :warning)
+    :call_with_bad_plan(_) => toasts.show("That link's presses can't be dialed.", kind: :warning)
+    :call_in_pencil(_) => {
+      // The plan moves from the address to the tab, or a reload would take back presses and hints.
+      keep_try()
+      address.show(@phone.number)
+    }
   }
 }
-
-fn put_number_in_address() { router.replace("?dial={number.written(@phone.number)}") }
 
 fn begin(take fresh: Attempt) {
   @current = Worksheet(fresh)
@@ -134,7 +121,7 @@ fn begin(take fresh: Attempt) {
 pub fn open(take chosen: Errand) {
   demonstrate.stop()
   begin(Attempt(chosen))
-  put_number_in_address()
+  address.show(@phone.number)
 }
 
 pub fn start_over() {

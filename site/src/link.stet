@@ -1,11 +1,11 @@
-// A link that carries a player's presses, as in ?dial=747&plan=7458EE7C, to open in pencil.
+// A player's presses as a link carries them, such as 7458EE7C, for a friend to open in pencil.
 import ./book { Errand }
 import ./keypad { Digit, Key }
 import ./number
 import ./rules { played }
 import ./worksheet { Worksheet, page_size }
 
-// The two values in the link's query.
+// The two values that address.stet puts in the link.
 pub data Link { dial: Text, plan: Text }
 
 // Returns none if there's nothing to send, or more than a friend's plan would hold.

@@ -1,6 +1,7 @@
 // The note beside the telephone: who to call, and how the call is going.
 import browser
 import icons { Icon }
+import ./address
 import ./book
 import ./game
 import ./key_art { KeyIcon, tint_of }
@@ -104,7 +105,7 @@ view PencilButtons(on.dial) {
 view CopyButton() {
   fn copy_presses() {
     sent = game.link_to_send else return
-    link = "{share.page_address()}?dial={sent.dial}&plan={sent.plan}"
+    link = address.of_presses(sent)
     share.put_on_clipboard(link, link)
   }
 

@@ -2,8 +2,6 @@
 import browser
 import widgets/toasts
 
-pub fn page_address() -> Text { "{window.location.origin}{window.location.pathname}" }
-
 // `text` has the link in it. If it can't be copied, the player is shown the link.
 pub action put_on_clipboard(text: Text, link: Text) {
   skip if running
