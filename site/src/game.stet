@@ -1,23 +1,18 @@
-// The call that's being made.
-import json
-import widgets/toasts
+// The call that's being made, and all that the player can do to it.
 import ./address
-import ./attempt { Attempt, Kept, Press }
+import ./attempt { Attempt, Press }
 import ./book { Errand }
-import ./directory
+import ./kept_try
 import ./keypad { Key }
 import ./link
+import ./opening
 import ./records
 import ./sound
-import ./worksheet { KeptPlan, Worksheet }
+import ./worksheet { Worksheet }
 
 const demonstration_pace = 1200ms
-const try_key = "restless-telephone.try"
-const plan_key = "restless-telephone.plan"
 
-// What the address asked for as the page loaded.
-var wish = address.read()
-var current = opening_worksheet()
+var current = opening.first_worksheet()
 
 // The controls that act on a try have this as their key. Each try then gets its own, and the focus
 // can't stay on one, or come back to it from a dialog, for an Enter that wasn't meant for it.
@@ -44,90 +39,6 @@ pub live advice = @current.shown_advice()
 pub live par = @errand.puzzle.par()
 pub live best = records.all.get(@phone.number)
 pub live next_listing = book.next_listing(records.all, after: book.position_of(@phone.number))
-
-fn opening_worksheet() -> Worksheet {
-  claim never uses sound.play
-  claim never uses Storage.set
-
-  if @wish is :call_in_pencil(sent) { return sent }
-  kept = kept_try()
-  chosen = match @wish {
-    :call(errand) | :call_with_bad_plan(errand) => errand
-    else => kept_errand(kept) else (book.next_listing(records.all) else book.listings[0]).errand()
-  }
-
-  if kept is some(found) and Attempt.resume(chosen, found) is some(resumed) {
-    return Worksheet.resume(resumed, kept_plan())
-  }
-
-  Worksheet(Attempt(chosen))
-}
-
-fn kept_errand(kept: Kept?) -> Errand? { directory.look_up(try kept?.number, directory.today()) }
-
-fn kept_try() -> Kept? { json.try_decode<Kept>(try Storage.get(:session, try_key)) }
-
-fn kept_plan() -> KeptPlan? {
-  json.try_decode<KeptPlan>(try Storage.get(:session, plan_key))
-}
-
-// This follows every change to the current try or its plan.
-fn keep_try() {
-  keep(try_key, @current.attempt.kept().map(kept => json.encode(kept)))
-  keep(plan_key, @current.kept_plan().map(kept => json.encode(kept)))
-}
-
-// If a text can't be saved, the older one has to go, or a reload would take back presses or a hint,
-// or bring back what's been dropped. One that's there already is left alone, so that pencilling
-// can't cost a player the real try when storage is full.
-fn keep(key: Str, text: Text?) {
-  if Storage.get(:session, key) == text or Storage.set(:session, key, text) { return }
-  _ = Storage.set(:session, key, none)
-}
-
-// The tab's other pages share its one kept try, which has to be that of the page that's showing.
-task replace_another_pages_try {
-  if Storage.get(:session, try_key) is not none { keep_try() }
-  loop {
-    // Back can show this page again just as it was left, without loading it.
-    await Window.wait_for(["pagehide"])
-    await Window.wait_for(["pageshow"])
-    keep_try()
-  }
-}
-
-task settle_link {
-  claim never uses save_score
-  claim never uses sound.play
-
-  match @wish {
-    :nothing | :call(_) => {}
-    :bad_number => toasts.show("That link has no number that can be dialed.", kind: :warning)
-    :call_with_bad_plan(_) => toasts.show("That link's presses can't be dialed.", kind: :warning)
-    :call_in_pencil(_) => {
-      // The plan moves from the address to the tab, or a reload would take back presses and hints.
-      keep_try()
-      address.show(@phone.number)
-    }
-  }
-}
-
-fn begin(take fresh: Attempt) {
-  @current = Worksheet(fresh)
-  @try_number += 1
-  keep_try()
-}
-
-pub fn open(take chosen: Errand) {
-  demonstrate.stop()
-  begin(Attempt(chosen))
-  address.show(@phone.number)
-}
-
-pub fn start_over() {
-  demonstrate.stop()
-  begin(Attempt(@errand))
-}
 
 pub fn press(key: Key) {
   made = @current.press(key)
@@ -166,6 +77,17 @@ pub fn ask_operator() {
   keep_try()
 }
 
+pub fn open(take chosen: Errand) {
+  demonstrate.stop()
+  begin(Attempt(chosen))
+  address.show(@phone.number)
+}
+
+pub fn start_over() {
+  demonstrate.stop()
+  begin(Attempt(@errand))
+}
+
 // The operator dials the number's checked sequence, slowly enough to follow.
 pub action demonstrate() {
   restart if running
@@ -177,5 +99,14 @@ pub action demonstrate() {
     sound.play(made.key, made.outcome)
   }
 }
+
+fn begin(take fresh: Attempt) {
+  @current = Worksheet(fresh)
+  @try_number += 1
+  keep_try()
+}
+
+// This follows every change to the current try or its plan.
+pub fn keep_try() { kept_try.write(@current) }
 
 fn save_score() { records.save_score_of(@current.attempt) }
