@@ -69,9 +69,9 @@ fn verdict(presses: Int) -> Text {
 }
 
 fn copy_challenge(earned: Score) {
-  digits = number.written(game.phone.number)
+  digits = number.written(game.real_phone.number)
   rating = "★".repeat(earned.stars) + "☆".repeat(3 - earned.stars)
-  link = address.of_call(game.phone.number)
+  link = address.of_call(game.real_phone.number)
   text = "I dialed {digits} on the Restless Telephone in {earned.presses} presses {rating} {link}"
   share.put_on_clipboard(text, link)
 }

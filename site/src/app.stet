@@ -62,7 +62,7 @@ view Page() {
     <main>
       <Note/>
       <section class="stage" aria-label="Telephone"><Telephone/><Caption/></section>
-      <Progress key={game.try_number}/>
+      <Progress key={game.try_id}/>
       <Outlook/>
       <HabitList/>
     </main>

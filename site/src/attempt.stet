@@ -18,12 +18,14 @@ pub type Attempt {
   pub readonly last_press: Press? = none,
   pub readonly advice: Advice? = none,
 
-  // The puzzle's route, until the operator has had to work out another.
-  plan: List<Key>,
+  // What hints are read from. It's the puzzle's route, until the operator has had to find another.
+  operators_route: List<Key>,
 }
   claim @phone.number == @errand.puzzle.number
-  claim operator.is_plan_for(@plan, @phone.number, @phone.presses)
-  claim if @advice is some(:press(key, _)) { operator.keeps_to(@plan, @phone.presses + [key]) }
+  claim operator.is_best_route_for(@operators_route, @phone.number, @phone.presses)
+  claim if @advice is some(:press(key, _)) {
+    operator.keeps_to(@operators_route, @phone.presses + [key])
+  }
 
   // Advice is never left over from an earlier press, and a hint is never free.
   claim every method { @phone == old @phone or @advice is none }
@@ -50,16 +52,16 @@ pub fn Attempt.new(take errand: Errand) -> Attempt {
   claim result.last_press is none and result.advice is none
 
   phone = Phone(errand.puzzle.number)
-  plan = errand.puzzle.route
-  Attempt { errand, phone, dialer: :player, plan }
+  operators_route = errand.puzzle.route
+  Attempt { errand, phone, dialer: :player, operators_route }
 }
 
 pub fn Attempt.by_operator(take errand: Errand) -> Attempt {
   claim result.errand == errand and result.phone.presses == [] and result.dialer == :operator
 
   phone = Phone(errand.puzzle.number)
-  plan = errand.puzzle.route
-  Attempt { errand, phone, dialer: :operator, plan }
+  operators_route = errand.puzzle.route
+  Attempt { errand, phone, dialer: :operator, operators_route }
 }
 
 pub fn Attempt.is_players_turn(self) -> Bool { not @phone.is_connected and @dialer != :operator }
@@ -116,7 +118,7 @@ pub fn Attempt.ask_operator(edit self) {
   claim if @advice is not some(:press(_, _)) { @dialer == old @dialer }
 
   if not @is_players_turn() { return }
-  advice = operator.advise(@phone, @errand.puzzle.par(), edit @plan)
+  advice = operator.advise(@phone, @errand.puzzle.par(), edit @operators_route)
   if advice is :press(_, _) { @dialer = :player_with_help }
   @advice = advice
 }

@@ -55,7 +55,7 @@ pub view BookDialog(on.close) {
 view Entry(name: Str, digits: Number, par: Int, on.choose) {
   <button
     class="plain entry"
-    aria-current={if digits == game.phone.number { "true" }}
+    aria-current={if digits == game.real_phone.number { "true" }}
     on.click={on.choose()}
   >
     <b>{name}</b>

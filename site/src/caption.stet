@@ -16,15 +16,15 @@ pub view Caption() {
         {remarks.about_outlook(next)}
         if peek.tapped_key == some(key) { " Tap again to press." }
       </p>
-    } else if game.advice is some(advice) {
+    } else if game.shown_advice is some(advice) {
       <p>"The operator says:"</p>
       <p class="need">{remarks.about_advice(advice)}</p>
     } else if game.dialer == :operator {
       <p>
-        if game.last_press is none { "Watch closely." } else { {@latest_news} }
+        if game.shown_press is none { "Watch closely." } else { {@latest_news} }
       </p>
       <p class="need">
-        if not game.phone.is_connected { "The operator is dialing." }
+        if not game.real_phone.is_connected { "The operator is dialing." }
       </p>
     } else {
       <p>{@latest_news}</p>
@@ -36,7 +36,7 @@ pub view Caption() {
   </div>
 }
 
-live latest_news = match game.last_press {
+live latest_news = match game.shown_press {
   some(press) => remarks.about_press(press.key, press.outcome, game.shown_phone)
   none if game.is_pencil_up => "In pencil, a press can be rubbed out."
   none => "Your finger can press any key that’s lit."

@@ -16,10 +16,10 @@ var current = opening.first_worksheet()
 
 // The controls that act on a try have this as their key. Each try then gets its own, and the focus
 // can't stay on one, or come back to it from a dialog, for an Enter that wasn't meant for it.
-pub var try_number = 0
+pub var try_id = 0
 
 pub live errand = @current.attempt.errand
-pub live phone = @current.attempt.phone
+pub live real_phone = @current.attempt.phone
 pub live dialer = @current.attempt.dialer
 pub live is_players_turn = @current.attempt.is_players_turn()
 pub live final_score = @current.attempt.score()
@@ -33,12 +33,12 @@ pub live link_to_send = link.of(@current)
 
 // While the pencil is up, these are about the sketch and not the real telephone.
 pub live shown_phone = @current.shown_phone()
-pub live last_press = @current.shown_press()
-pub live advice = @current.shown_advice()
+pub live shown_press = @current.shown_press()
+pub live shown_advice = @current.shown_advice()
 
 pub live par = @errand.puzzle.par()
-pub live best = records.all.get(@phone.number)
-pub live next_listing = book.next_listing(records.all, after: book.position_of(@phone.number))
+pub live best = records.all.get(@real_phone.number)
+pub live next_listing = book.next_listing(records.all, after: book.position_of(@real_phone.number))
 
 pub fn press(key: Key) {
   made = @current.press(key)
@@ -80,7 +80,7 @@ pub fn ask_operator() {
 pub fn open(take chosen: Errand) {
   demonstrate.stop()
   begin(Attempt(chosen))
-  address.show(@phone.number)
+  address.show(@real_phone.number)
 }
 
 pub fn start_over() {
@@ -93,7 +93,7 @@ pub action demonstrate() {
   restart if running
 
   begin(Attempt.by_operator(@errand))
-  while not @phone.is_connected {
+  while not @real_phone.is_connected {
     await sleep(demonstration_pace)
     made = @current.show_next_press() else return
     sound.play(made.key, made.outcome)
@@ -102,7 +102,7 @@ pub action demonstrate() {
 
 fn begin(take fresh: Attempt) {
   @current = Worksheet(fresh)
-  @try_number += 1
+  @try_id += 1
   keep_try()
 }
 

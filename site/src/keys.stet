@@ -16,18 +16,18 @@ pub view Keys() {
   <div class="keys" class.sketch={game.is_pencil_up}>
     <svg viewBox="0 0 300 344" aria-hidden="true">
       for i, key in all_keys key i { <Cap of={key}/> }
-      if not game.phone.is_connected { <Finger spot={game.shown_phone.finger}/> }
-      if game.advice is some(:press(key, _)) { <Badge on_key={key}/> }
+      if not game.real_phone.is_connected { <Finger spot={game.shown_phone.finger}/> }
+      if game.shown_advice is some(:press(key, _)) { <Badge on_key={key}/> }
       if peek.outlook is some(next) {
         <Arrows key={next.finger} before={game.shown_phone.keypad} after={next.keypad}/>
       }
     </svg>
     <div
-      key={game.try_number}
+      key={game.try_id}
       class="spots"
       role="group"
       aria-label="Keypad"
-      inert={game.phone.is_connected}
+      inert={game.real_phone.is_connected}
     >
       for spot, key in game.shown_phone.keypad.keys key spot {
         <SpotButton spot={spot} holds={key}/>
@@ -79,7 +79,7 @@ view Cap(of: Key) {
     class="cap {tint_of(of)}"
     class.far={not game.shown_phone.can_press(of)}
     class.wanted={of == game.shown_phone.wanted_key()}
-    class.refused={game.last_press == some(Press { key: of, outcome: :refused })}
+    class.refused={game.shown_press == some(Press { key: of, outcome: :refused })}
     data-key={of.label()}
     style.translate="{center.x}px {center.y}px"
   >

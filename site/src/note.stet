@@ -16,20 +16,20 @@ const linger_time = 700ms
 pub view Note() {
   <section class="note sheet" aria-label="Your call">
     <p class="eyebrow">
-      if book.position_of(game.phone.number) is some(position) {
+      if book.position_of(game.real_phone.number) is some(position) {
         "Call {position + 1} of {book.size}"
       } else {
         "Not in the book"
       }
     </p>
     <h2>{game.errand.name}</h2>
-    <p class="target">{number.written(game.phone.number)}</p>
+    <p class="target">{number.written(game.real_phone.number)}</p>
     <p class="reason">{game.errand.reason}</p>
   </section>
 }
 
 pub view Progress() {
-  live is_fresh = game.phone.presses.is_empty()
+  live is_fresh = game.real_phone.presses.is_empty()
     and game.dialer == :player
     and game.plan.is_empty()
     and not game.is_pencil_up
@@ -48,7 +48,7 @@ pub view Progress() {
     aria-label="Your progress"
   >
     <dl>
-      <div><dt>"Presses"</dt><dd>{game.phone.presses.size}</dd></div>
+      <div><dt>"Presses"</dt><dd>{game.real_phone.presses.size}</dd></div>
       <div><dt>"Par"</dt><dd>{game.par}</dd></div>
       <div>
         <dt>"Your best"</dt>
@@ -118,20 +118,20 @@ view CopyButton() {
 view Trail() {
   // `scroll_into_view` would move the page too, and `follow` would go on to the empty places.
   task show_last_press {
-    restart on game.phone.presses.size, game.plan.size
+    restart on game.real_phone.presses.size, game.plan.size
 
     await next_draw()
     list = document.element("ol#trail")
-    last = list.children.get(game.phone.presses.size + game.plan.size - 1) else return
+    last = list.children.get(game.real_phone.presses.size + game.plan.size - 1) else return
     overhang = last.get_bounding_client_rect().bottom - list.get_bounding_client_rect().bottom
     list.scroll_top += overhang.ceil()
   }
 
-  keys = game.phone.presses + game.plan
+  keys = game.real_phone.presses + game.plan
 
   <ol id="trail" class="trail" aria-label="Your presses">
     for i, key in keys key i {
-      is_pencilled = i >= game.phone.presses.size
+      is_pencilled = i >= game.real_phone.presses.size
       <li
         class={tint_of(key)}
         class.over={i >= game.par}

@@ -23,39 +23,39 @@ pub spec fn Advice.is_right_for(self, phone: Phone) -> Bool {
   }
 }
 
-// A plan is a whole call, from its first press. While the player keeps to it, no call that begins
-// with their presses is quicker.
-pub spec fn is_plan_for(plan: [Key], number: [Digit], presses: [Key]) -> Bool {
-  dials(number, plan) and every other: List<Key> {
-    if keeps_to(plan, presses) and keeps_to(other, presses) and dials(number, other) {
-      plan.size <= other.size
+// The operator's route is a whole call, from its first press. While the player keeps to it, no call
+// that begins with their presses is quicker.
+pub spec fn is_best_route_for(route: [Key], number: [Digit], presses: [Key]) -> Bool {
+  dials(number, route) and every other: List<Key> {
+    if keeps_to(route, presses) and keeps_to(other, presses) and dials(number, other) {
+      route.size <= other.size
     }
   }
 }
 
-pub spec fn keeps_to(plan: [Key], presses: [Key]) -> Bool {
-  presses.size <= plan.size and plan[..presses.size] == presses
+pub spec fn keeps_to(route: [Key], presses: [Key]) -> Bool {
+  presses.size <= route.size and route[..presses.size] == presses
 }
 
-// The operator reads from the plan, and only searches for a new one if the player has left it.
-pub fn advise(phone: Phone, par: Int, edit plan: List<Key>) -> Advice {
-  proved require is_plan_for(plan, phone.number, phone.presses) and not phone.is_connected
-  claim is_plan_for(plan, phone.number, phone.presses) and result.is_right_for(phone)
-  claim if result is :press(key, _) { keeps_to(plan, phone.presses + [key]) }
+// The operator reads from their route, and only searches for a new one if the player has left it.
+pub fn advise(phone: Phone, par: Int, edit route: List<Key>) -> Advice {
+  proved require is_best_route_for(route, phone.number, phone.presses) and not phone.is_connected
+  claim is_best_route_for(route, phone.number, phone.presses) and result.is_right_for(phone)
+  claim if result is :press(key, _) { keeps_to(route, phone.presses + [key]) }
   claim if result == :start_over {
-    not keeps_to(old plan, phone.presses) and not can_finish_in(phone.number, phone.presses, par)
+    not keeps_to(old route, phone.presses) and not can_finish_in(phone.number, phone.presses, par)
   }
 
   done = phone.presses.size
-  if not plan.starts_with(phone.presses) {
+  if not route.starts_with(phone.presses) {
     rest = solver.shortest_route(phone, budget: budget, sure_within: par) else return :start_over
-    proof quickest_finish_makes_a_plan(phone.number, phone.presses, rest)
-    plan = phone.presses + rest
+    proof quickest_finish_makes_a_best_route(phone.number, phone.presses, rest)
+    route = phone.presses + rest
   }
 
-  proof rest_of_plan_is_quickest(plan, phone.number, phone.presses)
+  proof rest_of_route_is_quickest(route, phone.number, phone.presses)
 
-  // The whole plan is accepted, so its next key is in reach.
-  proof rules.plays_each_part(phone.number, plan, done + 1)
-  :press(plan[done], plan.size - done)
+  // The whole route is accepted, so its next key is in reach.
+  proof rules.plays_each_part(phone.number, route, done + 1)
+  :press(route[done], route.size - done)
 }

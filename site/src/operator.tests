@@ -8,18 +8,18 @@ import ./puzzle { Puzzle }
 
 // The advice for a player who hasn't asked before.
 fn first_advice(goal: Puzzle, phone: Phone) -> Advice {
-  var plan = copy goal.route
-  advise(phone, goal.par(), edit plan)
+  var route = copy goal.route
+  advise(phone, goal.par(), edit route)
 }
 
 test "following the operator finishes in the presses that were promised" {
   (position, first) = (each(0..book.size), each(0, 4, 8))
   goal = book.listings[position].errand().puzzle
-  var phone = Phone(goal.number), plan = copy goal.route
+  var phone = Phone(goal.number), route = copy goal.route
   _ = phone.press(phone.keypad.keys[first])
-  :press(_, promised) = advise(phone, goal.par(), edit plan) else panic("no advice")
+  :press(_, promised) = advise(phone, goal.par(), edit route) else panic("no advice")
   for left in reverse 1..=promised {
-    :press(key, remaining) = advise(phone, goal.par(), edit plan) else panic("no advice")
+    :press(key, remaining) = advise(phone, goal.par(), edit route) else panic("no advice")
     expect remaining == left and phone.press(key) != :refused
   }
 
@@ -81,11 +81,11 @@ test "however long the try, asking takes no more memory, and the hints lead to a
   set_time_limit(2m)
   (position, length, seed) = (each(0, 9, 17), each(41, 700, 5000), each(0, 1))
   goal = book.listings[position].errand().puzzle
-  var phone = wander(goal, length, seed), plan = copy goal.route
+  var phone = wander(goal, length, seed), route = copy goal.route
   :press(_, promised) = advice_within_memory(goal, phone) else return
   var model = model_of(phone)
   for _ in 0..promised {
-    :press(key, _) = advise(phone, goal.par(), edit plan) else panic("no advice")
+    :press(key, _) = advise(phone, goal.par(), edit route) else panic("no advice")
     model = model.after(phone.keypad.spot_of(key)) else panic("out of reach")
     _ = phone.press(key)
   }

@@ -19,12 +19,12 @@ type Position {
   is_connected: Bool,
 }
 
-// The presses since the search began: none, or one at a spot after an earlier stop. Most routes are
-// never tried, so where one ends isn't worked out until it is.
-type Route = empty | onward(Frozen<Stop>, Spot)
+// The presses since the search began: none, or one at a spot after an earlier stop. Most branches
+// are never tried, so where one ends isn't worked out until it is.
+type Branch = empty | onward(Frozen<Stop>, Spot)
 
 // A position that the search has gone on from, and how it got there.
-type Stop { position: Position, route: Route }
+type Stop { position: Position, branch: Branch }
 
 // Returns the presses that finish the call from here, or none if the search gave up. It goes over
 // its budget if it has to, to try every way of making the whole call in `sure_within` presses.
@@ -38,8 +38,8 @@ pub fn shortest_route(
 
   var seen = Set<Position>()
 
-  // The routes still to be tried, by the fewest presses in which each could finish.
-  var waiting = Map<Int, List<Route>>()
+  // The branches still to be tried, by the fewest presses in which each could finish.
+  var waiting = Map<Int, List<Branch>>()
   var bound = least_total(start)
   waiting[bound] = [:empty]
 
@@ -47,7 +47,7 @@ pub fn shortest_route(
   spec var tried: List<Visit> = []
   spec var found: List<Visit> = [visit_of(start)]
   while bound <= sure_within
-      or (seen.size < budget and waiting.any((_, routes) => not routes.is_empty())) {
+      or (seen.size < budget and waiting.any((_, branches) => not branches.is_empty())) {
     invariant is_filed(start, waiting, bound)
     invariant every position in seen {
       any visit in tried { visit.place == position.place() }
@@ -59,19 +59,19 @@ pub fn shortest_route(
 
     // Every lower total has been used up, so a call that connects now is a shortest one.
     proof nothing_beats_the_bound(start, tried, bound)
-    route = waiting.get_or_insert(bound, []).pop() else {
+    branch = waiting.get_or_insert(bound, []).pop() else {
       bound += 1
       continue
     }
 
-    spec visit = route.visit(start)
-    position = route.end(start)
-    if position.is_connected { return route.keys() }
+    spec visit = branch.visit(start)
+    position = branch.end(start)
+    if position.is_connected { return branch.keys() }
     if seen.has(position) { continue }
     seen.add(position)
     spec found_before = found
     spec tried = tried + [visit]
-    stop = Frozen.of(Stop { position, route })
+    stop = Frozen.of(Stop { position, branch })
     for spot, key in stop.position.keypad.keys {
       invariant is_filed(start, waiting, bound)
       invariant none_is_lost(start, found, tried, waiting)
@@ -81,7 +81,7 @@ pub fn shortest_route(
       }
 
       if not reaches(stop.position.finger, spot) { continue }
-      next = Route.onward(stop, spot)
+      next = Branch.onward(stop, spot)
       prove next.visit(start) == visit.after(start.number, key)
       spec found = found + [next.visit(start)]
       waiting.get_or_insert(bound + stop.position.detour(start.number, key), []).push(next)
@@ -149,14 +149,14 @@ fn Position.after(self, number: [Digit], spot: Spot) -> Position {
   next
 }
 
-fn Route.end(self, start: Phone) -> Position {
+fn Branch.end(self, start: Phone) -> Position {
   claim result.place() == @visit(start).place
 
   :onward(stop, spot) = self else return position_of(start)
   stop.position.after(start.number, spot)
 }
 
-fn Route.keys(self) -> List<Key> {
+fn Branch.keys(self) -> List<Key> {
   claim result == @presses()
 
   var keys = List<Key>(), rest = copy self
@@ -164,7 +164,7 @@ fn Route.keys(self) -> List<Key> {
     invariant rest.presses() + keys.reversed() == @presses()
 
     keys.push(stop.position.keypad.keys[spot])
-    rest = stop.route
+    rest = stop.branch
   }
 
   keys.reversed()

@@ -25,7 +25,7 @@ live is_gloating = game.shown_phone.wrong_count() > 0
 pub view Telephone() {
   <div
     class="telephone"
-    class.connected={game.phone.is_connected}
+    class.connected={game.real_phone.is_connected}
     class.gloating={@is_gloating}
     class.sketch={game.is_pencil_up}
   >
@@ -38,7 +38,7 @@ pub view Telephone() {
     </svg>
     <Display/>
     <Keys/>
-    if game.phone.is_connected { <Answer/> }
+    if game.real_phone.is_connected { <Answer/> }
   </div>
 }
 
@@ -114,7 +114,7 @@ view Face() {
   <path
     class="mouth"
     d={
-      if game.phone.is_connected {
+      if game.real_phone.is_connected {
         "M194 124q16 22 32 0z"
       } else if @is_gloating {
         "M198 131q16 6 27-6"
@@ -133,7 +133,7 @@ view Display() {
   <div class="display">
     <p class="goal">
       <span>"Dial " <b>{number.written(phone.number)}</b></span>
-      <span>"{game.phone.presses.size}{pencilled} / par {game.par}"</span>
+      <span>"{game.real_phone.presses.size}{pencilled} / par {game.par}"</span>
     </p>
     <p class="digits" role="group" aria-label="Display">
       if hidden_count > 0 { <small>"+{hidden_count}"</small> }

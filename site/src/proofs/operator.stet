@@ -1,9 +1,9 @@
-// A plan and a quickest finish are the same thing, with and without the presses made so far.
+// A best route and a quickest finish are the same thing, with and without the presses made so far.
 part of operator
 
-proof fn quickest_finish_makes_a_plan(number: [Digit], presses: [Key], rest: [Key]) {
+proof fn quickest_finish_makes_a_best_route(number: [Digit], presses: [Key], rest: [Key]) {
   require is_quickest_finish(number, presses, rest)
-  claim is_plan_for(presses + rest, number, presses)
+  claim is_best_route_for(presses + rest, number, presses)
 
   prove every other: List<Key> {
     if keeps_to(other, presses) and dials(number, other) { presses.size + rest.size <= other.size }
@@ -12,7 +12,7 @@ proof fn quickest_finish_makes_a_plan(number: [Digit], presses: [Key], rest: [Ke
   }
 }
 
-proof fn rest_of_plan_is_quickest(plan: List<Key>, number: [Digit], presses: [Key]) {
-  require is_plan_for(plan, number, presses) and keeps_to(plan, presses)
-  claim is_quickest_finish(number, presses, plan[presses.size..])
+proof fn rest_of_route_is_quickest(route: List<Key>, number: [Digit], presses: [Key]) {
+  require is_best_route_for(route, number, presses) and keeps_to(route, presses)
+  claim is_quickest_finish(number, presses, route[presses.size..])
 }

@@ -43,12 +43,12 @@ spec fn Position.place(self) -> Place {
   }
 }
 
-spec fn Route.presses(self) -> [Key] {
+spec fn Branch.presses(self) -> [Key] {
   :onward(stop, spot) = self else return []
-  stop.route.presses() + [stop.position.keypad.keys[spot]]
+  stop.branch.presses() + [stop.position.keypad.keys[spot]]
 }
 
-spec fn Route.visit(self, start: Phone) -> Visit {
+spec fn Branch.visit(self, start: Phone) -> Visit {
   :onward(stop, spot) = self else return visit_of(start)
   Visit {
     place: stop.position.place().after(start.number, stop.position.keypad.keys[spot]),
@@ -169,17 +169,17 @@ pub proof fn nothing_beats_the_least_total(phone: Phone) {
   nothing_beats_the_bound(phone, [], least_total(phone))
 }
 
-spec fn is_waiting(start: Phone, waiting: Map<Int, List<Route>>, visit: Visit) -> Bool {
-  waiting.get(visit.total(start.number)) is some(routes)
-    and any route in routes { route.visit(start) == visit }
+spec fn is_waiting(start: Phone, waiting: Map<Int, List<Branch>>, visit: Visit) -> Bool {
+  waiting.get(visit.total(start.number)) is some(branches)
+    and any branch in branches { branch.visit(start) == visit }
 }
 
-// Each waiting route carries on from the start, and is filed under its own total.
-spec fn is_filed(start: Phone, waiting: Map<Int, List<Route>>, bound: Int) -> Bool {
-  every total, routes in waiting {
-    every route in routes {
-      leads_to(start, route.presses(), route.visit(start))
-        and route.visit(start).total(start.number) == total
+// Each waiting branch carries on from the start, and is filed under its own total.
+spec fn is_filed(start: Phone, waiting: Map<Int, List<Branch>>, bound: Int) -> Bool {
+  every total, branches in waiting {
+    every branch in branches {
+      leads_to(start, branch.presses(), branch.visit(start))
+        and branch.visit(start).total(start.number) == total
         and total >= bound
     }
   }
@@ -197,7 +197,7 @@ spec fn none_is_lost(
   start: Phone,
   found: [Visit],
   tried: [Visit],
-  waiting: Map<Int, List<Route>>,
+  waiting: Map<Int, List<Branch>>,
 ) -> Bool {
   every visit in found { is_tried(tried, visit) or is_waiting(start, waiting, visit) }
 }
