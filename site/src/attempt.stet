@@ -163,16 +163,12 @@ pub fn Attempt.resume(errand: Errand, kept: Kept) -> Attempt? {
 
   if kept.number != errand.puzzle.number { return none }
   var call = Attempt(errand)
-  for at, key in kept.presses {
-    invariant call.errand == errand and call.dialer == :player
-    invariant call.phone.presses == kept.presses[..at]
+  if kept.presses.last() is some(last) {
+    call.phone = try call.phone.after_all(kept.presses[..kept.presses.size - 1])
 
-    if not call.phone.can_press(key) {
-      proof rules.plays_each_part(kept.number, kept.presses, at + 1)
-      return none
-    }
-
-    _ = call.press(key)
+    // The last press is made as the player's, so that the page can still say what it did.
+    if not call.phone.can_press(last) { return none }
+    _ = call.press(last)
   }
 
   if call.phone.is_connected { return none }

@@ -35,15 +35,5 @@ pub fn Puzzle.par(self) -> Int {
 fn connects(number: Number, route: [Key]) -> Bool {
   claim result == dials(number, route)
 
-  var phone = Phone(number)
-  for at, key in route {
-    invariant phone.number == number and phone.presses == route[..at]
-
-    if phone.press(key) == :refused {
-      proof rules.plays_each_part(number, route, at + 1)
-      return false
-    }
-  }
-
-  phone.is_connected
+  Phone(number).after_all(route) is some(end) and end.is_connected
 }

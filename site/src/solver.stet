@@ -129,7 +129,11 @@ fn Position.detour(self, number: [Digit], key: Key) -> Int {
   if key is :digit(_) or (key is :erase and @right_count > 0) { 2 } else { 1 }
 }
 
-// The position after a press at this spot.
+// The position after a press at this spot. This does the work of `Phone.press` over again, on
+// purpose: a Phone carries its display and all of its presses, which is too much to copy at each
+// step of a search. Proofs keep the two in step, so `stet prove` fails if only one is changed. The
+// claim here ties this to `Place.after`, `places_follow_states` ties that to `State.after` in
+// rules.stet, and Phone's own claim ties `Phone.press` to the same.
 fn Position.after(self, number: [Digit], spot: Spot) -> Position {
   claim result.place() == @place().after(number, @keypad.keys[spot])
 
