@@ -119,7 +119,8 @@ main { display: grid; align-items: start; gap: 1rem 2rem; padding-top: 0.5rem }
   .toasts { --toasts-inset: 0.25rem 0.75rem auto auto }
 }
 
-/* Upright, the look-ahead picture, the caption and the buttons share a strip under the telephone. */
+/* Upright, the look-ahead picture, the caption and the buttons share a strip under the telephone.
+   The buttons take their cell in src/buttons.css. */
 @media (width < 46rem) {
   main {
     position: relative;
@@ -131,7 +132,6 @@ main { display: grid; align-items: start; gap: 1rem 2rem; padding-top: 0.5rem }
   .outlook { grid-area: 3 / 1 / 5 / 2 }
   .caption { grid-area: 3 / 2; align-self: center }
   .progress { grid-area: 5 / 1 / 6 / 3; margin-top: 0.25rem }
-  .actions { position: absolute; inset: 0; grid-area: 4 / 2 / 5 / 3 }
 }
 
 /* Sideways, the telephone has the screen's whole height, and stands in the middle of the header. */
@@ -142,7 +142,6 @@ main { display: grid; align-items: start; gap: 1rem 2rem; padding-top: 0.5rem }
   .outlook { grid-area: 2 / 1 }
   .caption { grid-area: 1 / 3; align-self: center }
   .progress { grid-area: 2 / 3; margin-top: 0 }
-  .actions { position: static; grid-area: 1 / 1 }
 
   .telephone {
     grid-area: 1 / 2 / 3;

@@ -11,10 +11,11 @@ import ./commands
 import ./game
 import ./habit_list { HabitList }
 import ./help { HelpDialog }
-import ./note { Note, Progress }
+import ./note { Note }
 import ./operator
 import ./outlook { Outlook }
 import ./peek
+import ./progress { Progress }
 import ./puzzle
 import ./records
 import ./score
