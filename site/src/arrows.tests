@@ -1,16 +1,10 @@
-import test_tabs { BoundingBox, BrowserTab, css, open_tab }
-import ./helpers { button_for }
+import test_tabs { BoundingBox, BrowserTab, css }
+import ./helpers { Device, button_for, open_muted }
 
 with test_tabs
 
 // Half the width of an arrow's white outline (arrows.css).
 const half_width = 4.5
-
-fn open_still_page() -> BrowserTab {
-  tab = open_tab("/")
-  tab.set_reduced_motion(true)
-  tab
-}
 
 // The box of each key's digit or word, as the browser lays it out, in the drawing's units.
 fn label_boxes(tab: BrowserTab) -> List<BoundingBox> {
@@ -79,7 +73,7 @@ table Lit | label: Str | moves: Str {
 
 test "on a new call, each lit key's arrows show its moves, and leave every digit and word whole" {
   set_time_limit(2m)
-  tab = open_still_page()
+  tab = open_muted("/", device: Device { is_motion_reduced: true })
   labels = label_boxes(tab)
   var crossing = List<Text>()
   for lit in Lit.all {
@@ -97,9 +91,8 @@ test "on a new call, each lit key's arrows show its moves, and leave every digit
 // The 0 can trade places with a key at any spot, so there may be an arrow between any two.
 test "every arrow goes from its key to its place, and is clear of any label at any spot" {
   set_time_limit(2m)
-  tab = open_still_page()
   (width, height) = each((1280, 800), (360, 640), (844, 390))
-  tab.resize(width, height)
+  tab = open_muted("/", device: Device { width, height, is_motion_reduced: true })
   measured = label_boxes(tab)
   var labels = List<BoundingBox>()
 

@@ -1,7 +1,9 @@
-import json
 import test_tabs { BrowserTab, css, open_tab, wait }
 import ./attempt { Kept }
-import ./helpers { button_for, caption, count, dial, display, layout, note, stars_won, tally }
+import ./book
+import ./helpers {
+  button_for, caption, count, dial, display, layout, note, plant_try, records_key, stars_won, tally,
+}
 import ./phone { keys }
 
 with test_tabs
@@ -62,7 +64,7 @@ test "a new visit begins at the first call that hasn't been made" {
 
 test "records that can't be read don't stop the game" {
   tab = open_tab("/")
-  tab.store(:local, "restless-telephone.records", `{"best":{"589":{"stars":9,"presses":-1}}}`)
+  tab.store(:local, records_key, `{"best":{"589":{"stars":9,"presses":-1}}}`)
   tab.reload()
   dial(tab, "589C")
   expect tally(tab) == ["4", "4", "4"]
@@ -98,7 +100,7 @@ test "the operator answers after 2,000 presses, and again after starting over" {
   set_time_limit(2m)
   tab = open_tab("/")
   kept = Kept { number: [8, 6, 7, 5, 3, 0, 9], presses: keys("5".repeat(2000)), had_hint: false }
-  tab.store(:session, "restless-telephone.try", json.encode(kept))
+  plant_try(tab, kept)
   tab.reload()
   tab.press("o")
   expect caption(tab)[1] == "What a tangle! You’d do best to start over."
@@ -166,7 +168,7 @@ test "two tabs that dial at the same time keep both records" {
 test "a tab that slept through another's record doesn't write over it" {
   tab = open_tab("/")
   other = `{"best":{"86":{"stars":3,"presses":5}}}`
-  tab.store(:local, "restless-telephone.records", other, is_heard: false)
+  tab.store(:local, records_key, other, is_heard: false)
   dial(tab, "589C")
   tab.reload()
   tab.click("Phone book")

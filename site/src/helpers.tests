@@ -1,14 +1,53 @@
 // Steps and questions that the page tests share.
+import json
 import test_tabs { BrowserTab, css, open_blank_tab, wait }
+import ./attempt { Kept }
 import ./book
 import ./number
 import ./phone { keys }
 
-// A tab with no page yet. With the sound off the simulated browser will do, and that's quicker.
-pub fn quiet_tab() -> BrowserTab {
+// These aren't taken from the page's code, so that changing a key there fails the tests.
+pub const records_key = "restless-telephone.records"
+pub const unread_records_key = "restless-telephone.records.unread"
+pub const try_key = "restless-telephone.try"
+pub const plan_key = "restless-telephone.plan"
+const muted_key = "restless-telephone.muted"
+
+pub data Device {
+  width: Int = 1280,
+  height: Int = 800,
+  has_touch: Bool = false,
+  is_motion_reduced: Bool = false,
+}
+
+// The screens that the game is made to fit. Nothing slides on them, so that it can be measured.
+pub const phones: List<Device> = [
+  Device { width: 360, height: 640, has_touch: true, is_motion_reduced: true },
+  Device { width: 390, height: 664, has_touch: true, is_motion_reduced: true },
+  Device { width: 844, height: 390, has_touch: true, is_motion_reduced: true },
+]
+
+// Opens a tab with the sound off, since the tones slow a test down, and with this text as the saved
+// records if there is one. For a tab that has its sound on, use Stet's own `open_tab`.
+pub fn open_muted(address: Str, device: Device = Device {}, records: Str? = none) -> BrowserTab {
   tab = open_blank_tab()
-  tab.store(:local, "restless-telephone.muted", "true")
+  tab.store(:local, muted_key, "true")
+  if records is not none { tab.store(:local, records_key, records) }
+  tab.resize(device.width, device.height)
+  if device.has_touch { tab.add_touch_screen() }
+  if device.is_motion_reduced { tab.set_reduced_motion(true) }
+  tab.visit(address)
   tab
+}
+
+// Leaves a try in the tab, for the next page that loads there to find.
+pub fn plant_try(tab: BrowserTab, kept: Kept) { tab.store(:session, try_key, json.encode(kept)) }
+
+// This is the quick way to the middle of a long try.
+pub fn jump_to(tab: BrowserTab, kept: Kept) {
+  plant_try(tab, kept)
+  tab.visit("/?dial={number.written(kept.number)}")
+  expect tally(tab)[0] == "{kept.presses.size}"
 }
 
 pub fn finish_the_book(tab: BrowserTab) {
@@ -16,7 +55,7 @@ pub fn finish_the_book(tab: BrowserTab) {
     listing => "\"{number.written(listing.number)}\": " + `{"stars": 1, "presses": 99}`
   )
 
-  tab.store(:local, "restless-telephone.records", `{"best": {` + scores.join(", ") + "}}")
+  tab.store(:local, records_key, `{"best": {` + scores.join(", ") + "}}")
 }
 
 // Clicks keys such as "52<C", where < is Erase and C is Call.

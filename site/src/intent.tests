@@ -1,17 +1,13 @@
 // A real press is made only when the player means one.
 import random
 import test_tabs { BrowserTab, css, wait }
-import ./helpers { button_for, caption, count, dial, display, double_tap, note, quiet_tab, tally }
+import ./helpers {
+  Device, button_for, caption, count, dial, display, double_tap, note, open_muted, tally,
+}
 
 with test_tabs
 
-fn open_by_touch(address: Str) -> BrowserTab {
-  tab = quiet_tab()
-  tab.add_touch_screen()
-  tab.resize(390, 664)
-  tab.visit(address)
-  tab
-}
+const tall_phone = Device { width: 390, height: 664, has_touch: true }
 
 // Whether the caption is about this key, and says that a tap will press it.
 fn invites_a_tap(tab: BrowserTab, label: Str) -> Bool {
@@ -27,14 +23,14 @@ fn expect_the_6_to_take_two_taps(tab: BrowserTab) {
 }
 
 test "one tap only looks after a message has been closed" {
-  tab = open_by_touch("/?dial=747&plan=x")
+  tab = open_muted("/?dial=747&plan=x", device: tall_phone)
   for _ in 0..2 { tab.tap(button_for("7")) }
   tab.tap("Dismiss")
   expect_the_6_to_take_two_taps(tab)
 }
 
 test "one tap only looks after a visit to another tab" {
-  tab = open_by_touch("/?dial=747")
+  tab = open_muted("/?dial=747", device: tall_phone)
   for _ in 0..2 { tab.tap(button_for("7")) }
 
   // A browser also takes the focus from the key and gives it back, which a test's tab doesn't.
@@ -46,7 +42,7 @@ test "one tap only looks after a visit to another tab" {
 }
 
 test "a double tap on Next call leaves no key that one tap presses unannounced" {
-  tab = open_by_touch("/?dial=589")
+  tab = open_muted("/?dial=589", device: tall_phone)
   dial(tab, "589C")
   wait(2s)
   double_tap(tab, "Next call", each(50ms, 400ms))
@@ -86,7 +82,7 @@ fn press_counts(tab: BrowserTab) -> (Int, Int) {
 test "whatever came before it, a tap makes a real press just when the caption said that it would" {
   set_time_limit(4m)
   var rng = random.new(each(0..4))
-  tab = open_by_touch("/?dial=1066")
+  tab = open_muted("/?dial=1066", device: tall_phone)
 
   // The middle key is mostly in reach, and taps often come back to the same spot.
   var place = 5
@@ -115,12 +111,6 @@ test "whatever came before it, a tap makes a real press just when the caption sa
   }
 }
 
-fn open_quietly(address: Str) -> BrowserTab {
-  tab = quiet_tab()
-  tab.visit(address)
-  tab
-}
-
 fn type_747_in_the_book(tab: BrowserTab) {
   tab.press("b")
   tab.type("Any other number", "747")
@@ -134,7 +124,7 @@ fn choose_the_airport(tab: BrowserTab) {
 
 test "a second Enter in the phone book presses no key in the new call" {
   (is_typed, gap) = (each(true, false), each(0s, 2s))
-  tab = open_quietly("/?dial=589")
+  tab = open_muted("/?dial=589")
   dial(tab, "5")
   if is_typed { type_747_in_the_book(tab) } else { choose_the_airport(tab) }
   wait(gap)
@@ -162,7 +152,7 @@ fn open_a_call(tab: BrowserTab, opening: Opening) {
 test "however a call is opened, and wherever the focus was, Enter and Space leave it untouched" {
   set_time_limit(4m)
   (opening, key) = (each(Opening.all), each("enter", "space"))
-  tab = open_quietly("/")
+  tab = open_muted("/")
   for control in [
     button_for("5"), button_for("8"), button_for("Call"), "Pencil", "Copy my presses", "Start over",
     "Ask the operator", "Phone book",
@@ -181,7 +171,7 @@ test "however a call is opened, and wherever the focus was, Enter and Space leav
 test "in a new call, a key can be reached by Tab and pressed by Enter or Space" {
   set_time_limit(2m)
   (opening, key) = (each(Opening.all), each("enter", "space"))
-  tab = open_quietly("/?dial=589")
+  tab = open_muted("/?dial=589")
   dial(tab, "5")
   open_a_call(tab, opening)
   for _ in 0..30 {
@@ -193,7 +183,7 @@ test "in a new call, a key can be reached by Tab and pressed by Enter or Space" 
 }
 
 test "closing a dialog gives the focus back to the key that had it" {
-  tab = open_quietly("/?dial=589")
+  tab = open_muted("/?dial=589")
   dial(tab, "5")
   for key in ["?", "escape"] { tab.press(key) }
   expect count(tab) == "1 / par 4" and caption(tab)[0] == "5 spins the rim clockwise."

@@ -1,16 +1,9 @@
 // The list of presses, which scrolls when it's long.
 import random
 import test_tabs { BrowserTab, css, wait }
-import ./helpers { button_for, count, quiet_tab }
+import ./helpers { Device, button_for, count, open_muted }
 
 with test_tabs
-
-fn open_at(width: Int, height: Int, address: Str) -> BrowserTab {
-  tab = quiet_tab()
-  tab.resize(width, height)
-  tab.visit(address)
-  tab
-}
 
 // Whether the press at this place, counting from 1, is wholly within the list's frame.
 fn is_in_sight(tab: BrowserTab, place: Int) -> Bool {
@@ -24,7 +17,7 @@ fn is_page_scrolled(tab: BrowserTab) -> Bool { tab.bounding_box(css(".room")).y 
 test "the end of a long plan is in sight, and the page stays where it is" {
   set_time_limit(2m)
   (width, height) = each((1366, 768), (390, 664))
-  tab = open_at(width, height, "/?dial=589&plan={"5".repeat(39)}")
+  tab = open_muted("/?dial=589&plan={"5".repeat(39)}", device: Device { width, height })
   expect is_in_sight(tab, 39) and not is_page_scrolled(tab)
   tab.press("2")
   expect count(tab) == "0 + 40 / par 4" and is_in_sight(tab, 40) and not is_page_scrolled(tab)
@@ -36,7 +29,7 @@ test "the end of a long plan is in sight, and the page stays where it is" {
 
 test "a pencilled press is in sight after thirty real ones" {
   set_time_limit(2m)
-  tab = open_at(1280, 800, "/?dial=589")
+  tab = open_muted("/?dial=589")
   for _ in 0..30 { tab.press("5") }
   tab.click("Pencil")
   tab.click(button_for("2"))
@@ -49,7 +42,7 @@ test "after any change to the list its last press is in sight, and until then it
   set_time_limit(4m)
   (width, height) = each((1366, 768), (360, 640), (844, 390), (640, 400))
   sent = each("", "5".repeat(30))
-  tab = open_at(width, height, "/?dial=3099477&plan={sent}")
+  tab = open_muted("/?dial=3099477&plan={sent}", device: Device { width, height })
   var rng = random.new(width + sent.size)
   for _ in 0..16 {
     if rng.below(3) == 0 {
@@ -90,7 +83,7 @@ fn scroll_list(tab: BrowserTab, pixels: F64) {
 }
 
 test "the player can scroll the list back, and the next press brings its end into sight again" {
-  tab = open_at(1366, 768, "/?dial=589&plan={"5".repeat(39)}")
+  tab = open_muted("/?dial=589&plan={"5".repeat(39)}", device: Device { width: 1366, height: 768 })
   scroll_list(tab, -500.0)
   wait(2s)
   expect is_in_sight(tab, 1) and not is_in_sight(tab, 39)

@@ -1,5 +1,5 @@
-import test_tabs { BrowserTab, css, open_blank_tab, open_tab }
-import ./helpers { button_for, caption, dial, display, miniature, tally }
+import test_tabs { BrowserTab, css, open_tab }
+import ./helpers { Device, button_for, caption, display, miniature, open_muted, tally }
 
 with test_tabs
 
@@ -8,13 +8,6 @@ fn arrows(tab: BrowserTab) -> List<Text> {
     tab.count(css(".keys .arrow")),
     i => tab.attribute(css(".keys .arrows > :nth-child({i + 2})"), "data-move") else "",
   )
-}
-
-fn open_touch_tab() -> BrowserTab {
-  tab = open_blank_tab()
-  tab.add_touch_screen()
-  tab.visit("/")
-  tab
 }
 
 test "pointing at a key shows what it would do, without pressing it" {
@@ -58,7 +51,7 @@ test "a look from before doesn't come back after starting over" {
 }
 
 test "on a touch screen, one tap looks and a second presses" {
-  tab = open_touch_tab()
+  tab = open_muted("/", device: Device { has_touch: true })
   tab.tap(button_for("4"))
   tab.tap(button_for("5"))
   expect display(tab) == "" and arrows(tab).size == 10
@@ -73,13 +66,13 @@ test "on a touch screen, one tap looks and a second presses" {
 }
 
 test "a tap on a key that's out of reach is refused at once" {
-  tab = open_touch_tab()
+  tab = open_muted("/", device: Device { has_touch: true })
   tab.tap(button_for("0"))
   expect caption(tab)[0] == "Your finger can’t reach 0 from there."
 }
 
 test "a touch that turns into a scroll doesn't swallow the next press" {
-  tab = open_touch_tab()
+  tab = open_muted("/", device: Device { has_touch: true })
   tab.finger_down(button_for("5"), 10.0, 10.0)
   tab.cancel_touch()
   tab.press_in(button_for("5"), "enter")

@@ -1,8 +1,8 @@
 // Working a call out in pencil.
 import test_tabs { BrowserTab, css, open_tab, wait }
 import ./helpers {
-  button_for, caption, count, dial, display, finger, layout, miniature, plan, quiet_tab, stars_won,
-  tally,
+  Device, button_for, caption, count, dial, display, finger, layout, miniature, open_muted, plan,
+  stars_won, tally,
 }
 
 with test_tabs
@@ -11,8 +11,7 @@ const ordinary = "1 2 3 4 5 6 7 8 9 Erase 0 Call"
 
 // Makes some presses for real, picks up the pencil, and makes some more.
 fn sketching(number: Str, real: Str, pencilled: Str) -> BrowserTab {
-  tab = quiet_tab()
-  tab.visit("/?dial={number}")
+  tab = open_muted("/?dial={number}")
   dial(tab, real)
   tab.press("p")
   dial(tab, pencilled)
@@ -170,9 +169,7 @@ test "the telephone is a sketch just while the pencil is up" {
 }
 
 test "one tap is enough in pencil, and it takes two again afterward" {
-  tab = quiet_tab()
-  tab.add_touch_screen()
-  tab.visit("/?dial=747")
+  tab = open_muted("/?dial=747", device: Device { has_touch: true })
   tab.press("p")
   for label in ["7", "4"] { tab.tap(button_for(label)) }
   expect plan(tab) == "7 4"

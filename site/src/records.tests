@@ -3,24 +3,16 @@ import json
 import random
 import test_tabs { BrowserTab, css, open_tab }
 import ./book
-import ./helpers { dial, note, quiet_tab }
+import ./helpers { dial, note, open_muted, records_key, unread_records_key }
 import ./number
 import ./score { Records, Score }
 
 with test_tabs
 
-const records_key = "restless-telephone.records"
 const notice = "Some of your saved stars couldn't be read."
 
 const nine_stars_for_the_diner = `{"best":{"589":{"stars":3,"presses":4},`
   + `"86":{"stars":9,"presses":5},"24":{"stars":2,"presses":9}}}`
-
-fn open_with(saved: Str?) -> BrowserTab {
-  tab = quiet_tab()
-  tab.store(:local, records_key, saved)
-  tab.visit("/")
-  tab
-}
 
 fn total(tab: BrowserTab) -> Text {
   tab.click("Phone book")
@@ -30,7 +22,7 @@ fn total(tab: BrowserTab) -> Text {
 }
 
 test "one damaged record leaves the others, and there's a notice until the next save" {
-  tab = open_with(nine_stars_for_the_diner)
+  tab = open_muted("/", records: nine_stars_for_the_diner)
   expect total(tab) == "5 of 54 stars"
   expect tab.is_visible(notice) and note(tab)[1] == "The diner"
   tab.reload()
@@ -39,18 +31,18 @@ test "one damaged record leaves the others, and there's a notice until the next 
   expect not tab.is_visible(notice)
   tab.reload()
   expect not tab.is_visible(notice) and total(tab) == "8 of 54 stars"
-  expect tab.stored(:local, "{records_key}.unread") == some(nine_stars_for_the_diner)
+  expect tab.stored(:local, unread_records_key) == some(nine_stars_for_the_diner)
 }
 
 test "text that can't be read at all leaves no records, and a notice" {
   saved = each(`{"best":`, "", "[]", `{"best":7}`)
-  tab = open_with(saved)
+  tab = open_muted("/", records: saved)
   expect tab.is_visible(notice) and note(tab)[1] == "Grandma" and total(tab) == "0 of 54 stars"
   dial(tab, "589C")
-  expect not tab.is_visible(notice) and tab.stored(:local, "{records_key}.unread") == some(saved)
+  expect not tab.is_visible(notice) and tab.stored(:local, unread_records_key) == some(saved)
 }
 
-test "a first visit has no notice" { expect not open_with(none).is_visible(notice) }
+test "a first visit has no notice" { expect not open_muted("/").is_visible(notice) }
 
 const damaged_scores: List<Text> = [
   `{"stars":0,"presses":5}`,
@@ -87,7 +79,7 @@ test "a record that can be read is shown and saved again, whatever is beside it"
   }
 
   rng.shuffle(edit entries)
-  tab = open_with(`{"best":{` + entries.join(",") + "}}")
+  tab = open_muted("/", records: `{"best":{` + entries.join(",") + "}}")
   expect total(tab) == "{good.values().sum(score => score.stars)} of 54 stars"
   expect tab.is_visible(notice)
 
@@ -100,7 +92,7 @@ test "a record that can be read is shown and saved again, whatever is beside it"
 }
 
 test "a call that beats no record still saves the good ones, and ends the notice in every tab" {
-  (tab, other) = (open_with(nine_stars_for_the_diner), open_tab("/"))
+  (tab, other) = (open_muted("/", records: nine_stars_for_the_diner), open_tab("/"))
   tab.visit("/?dial=589")
   expect other.is_visible(notice)
   dial(tab, "580<C9C")
@@ -110,15 +102,15 @@ test "a call that beats no record still saves the good ones, and ends the notice
 }
 
 test "a tab that slept through the damage keeps the good records too" {
-  tab = open_with(none)
+  tab = open_muted("/")
   tab.store(:local, records_key, nine_stars_for_the_diner, is_heard: false)
   dial(tab, "589C")
   expect total(tab) == "5 of 54 stars"
-  expect tab.stored(:local, "{records_key}.unread") == some(nine_stars_for_the_diner)
+  expect tab.stored(:local, unread_records_key) == some(nine_stars_for_the_diner)
 }
 
 test "a save that fails leaves the notice, and the next one sets the old text aside" {
-  tab = open_with(nine_stars_for_the_diner)
+  tab = open_muted("/", records: nine_stars_for_the_diner)
   tab.set_storage_full(true)
   dial(tab, "860<C")
   expect tab.is_visible(notice) and total(tab) == "8 of 54 stars"
@@ -126,24 +118,24 @@ test "a save that fails leaves the notice, and the next one sets the old text as
   tab.press("r")
   dial(tab, "860<C")
   expect not tab.is_visible(notice) and total(tab) == "8 of 54 stars"
-  expect tab.stored(:local, "{records_key}.unread") == some(nine_stars_for_the_diner)
+  expect tab.stored(:local, unread_records_key) == some(nine_stars_for_the_diner)
 }
 
 test "a number that's been saved twice keeps its better record" {
   (better, worse) = (`"86":{"stars":3,"presses":5}`, `"86":{"stars":1,"presses":5}`)
   both = each("{better},{worse}", "{worse},{better}")
-  expect total(open_with(`{"best":{` + both + "}}")) == "3 of 54 stars"
+  expect total(open_muted("/", records: `{"best":{` + both + "}}")) == "3 of 54 stars"
 }
 
 test "text that's set aside takes the place of any that was before" {
-  tab = open_with("first")
+  tab = open_muted("/", records: "first")
   dial(tab, "589C")
-  expect tab.stored(:local, "{records_key}.unread") == some("first")
+  expect tab.stored(:local, unread_records_key) == some("first")
   second = `{"best":{"589":{"stars":3,"presses":4},"24":7}}`
   tab.store(:local, records_key, second)
   tab.visit("/?dial=86")
   expect tab.is_visible(notice)
   dial(tab, "860<C")
   expect not tab.is_visible(notice) and total(tab) == "6 of 54 stars"
-  expect tab.stored(:local, "{records_key}.unread") == some(second)
+  expect tab.stored(:local, unread_records_key) == some(second)
 }

@@ -1,17 +1,13 @@
 // The try that a tab keeps across a reload.
 import test_tabs { BrowserTab, css, wait }
-import ./helpers { caption, count, dial, display, layout, note, plan, quiet_tab, stars_won, tally }
+import ./attempt { Kept }
+import ./helpers {
+  caption, count, dial, display, jump_to, layout, note, open_muted, plan, plan_key, plant_try,
+  stars_won, tally, try_key,
+}
+import ./phone { keys }
 
 with test_tabs
-
-const try_key = "restless-telephone.try"
-const plan_key = "restless-telephone.plan"
-
-fn open(address: Str) -> BrowserTab {
-  tab = quiet_tab()
-  tab.visit(address)
-  tab
-}
 
 fn expect_fresh(tab: BrowserTab, number: Str) {
   expect note(tab)[2] == number and display(tab) == "" and tally(tab)[0] == "0"
@@ -20,7 +16,7 @@ fn expect_fresh(tab: BrowserTab, number: Str) {
 }
 
 test "a reload brings back an unfinished try, but not a connected one" {
-  tab = open("/?dial=747")
+  tab = open_muted("/?dial=747")
   dial(tab, "7458")
   tab.reload()
   expect display(tab) == "74[58]" and tally(tab)[0] == "4"
@@ -35,7 +31,7 @@ test "a reload brings back an unfinished try, but not a connected one" {
 }
 
 test "a hint stays counted after a reload, until the player starts over" {
-  tab = open(each("/", "/?dial=589"))
+  tab = open_muted(each("/", "/?dial=589"))
   tab.click("Ask the operator")
   tab.reload()
   dial(tab, "589C")
@@ -52,9 +48,9 @@ test "a hint stays counted after a reload, until the player starts over" {
 }
 
 test "each tab keeps its own try" {
-  first = open("/?dial=747")
+  first = open_muted("/?dial=747")
   dial(first, "74")
-  second = open("/?dial=747")
+  second = open_muted("/?dial=747")
   expect_fresh(second, "747")
   dial(second, "4")
   first.reload()
@@ -64,9 +60,9 @@ test "each tab keeps its own try" {
 }
 
 test "a try keeps its number when the address has none, though another tab has made that call" {
-  tab = open(each("/", "/?dial=nonsense"))
+  tab = open_muted(each("/", "/?dial=nonsense"))
   dial(tab, "58")
-  dial(open("/"), "589C")
+  dial(open_muted("/"), "589C")
   tab.reload()
   expect note(tab)[2] == "589" and display(tab) == "58"
 
@@ -77,7 +73,7 @@ test "a try keeps its number when the address has none, though another tab has m
 }
 
 test "an address that names another number starts fresh, and drops the try" {
-  tab = open("/?dial=747")
+  tab = open_muted("/?dial=747")
   dial(tab, "74")
   tab.visit("/?dial=589")
   expect_fresh(tab, "589")
@@ -86,17 +82,17 @@ test "an address that names another number starts fresh, and drops the try" {
 }
 
 test "a page that Back shows again keeps its own try" {
-  tab = open("/?dial=747")
+  tab = open_muted("/?dial=747")
   dial(tab, "74")
   tab.fire_event(css(".room"), "pagehide")
-  tab.store(:session, try_key, `{"number":[8,6],"presses":[],"had_hint":false}`)
+  plant_try(tab, Kept { number: [8, 6], presses: [], had_hint: false })
   tab.fire_event(css(".room"), "pageshow")
   tab.reload()
   expect display(tab) == "74"
 }
 
 test "a try that R or the phone book has dropped doesn't come back" {
-  tab = open("/?dial=747")
+  tab = open_muted("/?dial=747")
   dial(tab, "74")
   if each(false, true) {
     tab.press("r")
@@ -110,7 +106,7 @@ test "a try that R or the phone book has dropped doesn't come back" {
 }
 
 test "a kept try that can't be read, or couldn't have been played, starts fresh" {
-  tab = open("/?dial=747")
+  tab = open_muted("/?dial=747")
   dial(tab, "14")
   kept = tab.stored(:session, try_key) else ""
   altered = each(
@@ -128,7 +124,7 @@ test "a kept try that can't be read, or couldn't have been played, starts fresh"
 }
 
 test "play goes on when the try can't be saved, and no older copy of it comes back" {
-  tab = open("/?dial=747")
+  tab = open_muted("/?dial=747")
   dial(tab, "74")
   tab.set_storage_full(true)
   dial(tab, "58")
@@ -138,10 +134,8 @@ test "play goes on when the try can't be saved, and no older copy of it comes ba
 }
 
 test "a try of a thousand presses comes back" {
-  tab = open("/?dial=747")
-  presses = List.filled(1000, `{"digit":5}`).join(",")
-  tab.store(:session, try_key, `{"number":[7,4,7],"had_hint":false,"presses":[` + presses + "]}")
-  tab.reload()
+  tab = open_muted("/?dial=747")
+  jump_to(tab, Kept { number: [7, 4, 7], presses: keys("5".repeat(1000)), had_hint: false })
   dial(tab, "4")
   tab.reload()
   expect tally(tab)[0] == "1001" and display(tab) == "[5555555554]"
@@ -149,7 +143,7 @@ test "a try of a thousand presses comes back" {
 
 // Presses 7 and 4 on 747, and pencils 5 and 8.
 fn open_with_a_plan() -> BrowserTab {
-  tab = open("/?dial=747")
+  tab = open_muted("/?dial=747")
   for key in ["7", "4", "p", "5", "8"] { tab.press(key) }
   tab
 }
@@ -177,7 +171,7 @@ test "a reload brings back the plan and the pencil as each step left them" {
 }
 
 test "a reload brings back the pencil before any press, and a plan that allows for a hint" {
-  tab = open(each("/", "/?dial=589"))
+  tab = open_muted(each("/", "/?dial=589"))
   tab.press("p")
   tab.reload()
   expect count(tab) == "0 + 0 / par 4"
@@ -215,10 +209,10 @@ test "a try comes back without a plan that can't be read or played, and R drops 
 }
 
 test "a try that was kept before there was a pencil comes back with the pencil down" {
-  tab = quiet_tab()
+  tab = open_muted("/")
   old_text = `{"number":[7,4,7],"presses":[{"digit":7},{"digit":4}],"had_hint":false}`
   tab.store(:session, try_key, old_text)
-  tab.visit("/")
+  tab.reload()
   expect_the_try_alone(tab)
 }
 
@@ -233,7 +227,7 @@ test "a plan that can't be saved doesn't cost the real try" {
 
 test "a plan stays with its own tab, and goes with its try" {
   tab = open_with_a_plan()
-  other = open("/?dial=747")
+  other = open_muted("/?dial=747")
   expect_fresh(other, "747")
   for key in ["p", "4"] { other.press(key) }
   tab.reload()
@@ -255,7 +249,7 @@ test "after a reload, the caption still says what the last press did" {
     ("580C", "Wrong number. Nobody answers."),
   )
 
-  tab = open("/?dial=589")
+  tab = open_muted("/?dial=589")
   dial(tab, presses)
   tab.hover(css("h1"))
   tab.reload()
@@ -263,12 +257,12 @@ test "after a reload, the caption still says what the last press did" {
 }
 
 test "a try and a plan come back from the text that earlier versions kept" {
-  tab = quiet_tab()
+  tab = open_muted("/")
   kept = `{"number":[7,4,7],"presses":[{"digit":7},{"digit":4}],"had_hint":true}`
   rest = `"plan":[{"digit":5},{"digit":8},"erase","erase",{"digit":7},"call"],"is_pencil_up":true}`
   tab.store(:session, try_key, kept)
   tab.store(:session, plan_key, `{"follows":` + kept + "," + rest)
-  tab.visit("/")
+  tab.reload()
   expect count(tab) == "2 + 6 / par 8"
   expect caption(tab) == ["That would connect in 8 presses, for one star."]
 }

@@ -1,5 +1,4 @@
 // The whole game has to be on a phone's screen at once.
-import json
 import random
 import test_tabs { BoundingBox, BrowserTab, css, wait }
 import time
@@ -7,31 +6,15 @@ import ./attempt { Kept }
 import ./book
 import ./directory
 import ./helpers {
-  address_in, button_for, caption, count, double_tap, finish_the_book, miniature, quiet_tab,
-  stars_won, tally,
+  Device, address_in, button_for, caption, count, double_tap, finish_the_book, jump_to, miniature,
+  open_muted, phones, records_key, stars_won,
 }
-import ./keypad { Key }
 import ./number
 import ./phone { dialing, keys }
 import ./puzzle { Puzzle }
 import ./solver
 
 with test_tabs
-
-table Screen | width: Int | height: Int {
-  small      | 360        | 640
-  tall       | 390        | 664
-  sideways   | 844        | 390
-}
-
-fn open_on(screen: Screen, address: Str) -> BrowserTab {
-  tab = quiet_tab()
-  tab.add_touch_screen()
-  tab.resize(screen.width, screen.height)
-  tab.set_reduced_motion(true)
-  tab.visit(address)
-  tab
-}
 
 fn holds(outer: BoundingBox, inner: BoundingBox) -> Bool {
   outer.x <= inner.x
@@ -42,11 +25,11 @@ fn holds(outer: BoundingBox, inner: BoundingBox) -> Bool {
 
 fn key_boxes(tab: BrowserTab) -> List<BoundingBox> { tab.bounding_boxes(css(".spots button")) }
 
-fn window_of(screen: Screen) -> BoundingBox {
+fn window_of(screen: Device) -> BoundingBox {
   BoundingBox { x: 0.0, y: 0.0, width: F64(screen.width), height: F64(screen.height) }
 }
 
-fn expect_to_fit(tab: BrowserTab, screen: Screen) {
+fn expect_to_fit(tab: BrowserTab, screen: Device) {
   // A step scrolls to its target if it has to.
   expect tab.bounding_box(css(".room")).y == 0.0 and not tab.overflows_horizontally(css("html"))
 
@@ -81,8 +64,8 @@ fn expect_to_fit(tab: BrowserTab, screen: Screen) {
 
 test "a hint, and then a look ahead, are on the screen with the rest of the game" {
   set_time_limit(2m)
-  screen = each(Screen.all)
-  tab = open_on(screen, "/?dial=747")
+  screen = each(phones)
+  tab = open_muted("/?dial=747", device: screen)
   for _ in 0..2 { tab.tap(button_for("4")) }
   tab.tap("Ask the operator")
   expect caption(tab)[1].ends_with("You’re 10 presses from an answer.")
@@ -95,20 +78,13 @@ test "a hint, and then a look ahead, are on the screen with the rest of the game
   expect_to_fit(tab, screen)
 }
 
-// A kept try is the quick way to the middle of a long one.
-fn jump_to(tab: BrowserTab, kept: Kept) {
-  tab.store(:session, "restless-telephone.try", json.encode(kept))
-  tab.visit("/?dial={number.written(kept.number)}")
-  expect tally(tab)[0] == "{kept.presses.size}"
-}
-
 // A stranger whose number and greeting are both as long as any.
 fn wordy_stranger() -> Puzzle { Puzzle.of([1, 0, 0, 0, 0, 0, 3]) else panic("no route") }
 
 test "every call fits, before and after it connects" {
   set_time_limit(4m)
-  screen = each(Screen.all)
-  tab = open_on(screen, "/")
+  screen = each(phones)
+  tab = open_muted("/", device: screen)
   daily =
     directory.daily_errand(time.date(time.parse("2027-03-01T09:00:00Z") else panic("no date")))
   for puzzle in book.errands().map(errand => errand.puzzle) + [daily.puzzle, wordy_stranger()] {
@@ -123,8 +99,8 @@ test "every call fits, before and after it connects" {
 
 test "the card fits after a long try with the book finished, and so does the operator's call" {
   set_time_limit(2m)
-  screen = each(Screen.all)
-  tab = open_on(screen, "/")
+  screen = each(phones)
+  tab = open_muted("/", device: screen)
   finish_the_book(tab)
   phone = dialing(number.written(wordy_stranger().number), "5" + "<".repeat(1200))
   rest = solver.shortest_route(phone) else panic("no route")
@@ -143,9 +119,9 @@ test "the card fits after a long try with the book finished, and so does the ope
 
 test "a try of any length fits, beside the notice, and its keypad never shifts" {
   set_time_limit(4m)
-  (screen, length) = (each(Screen.all), each(0, 1200))
-  tab = open_on(screen, "/")
-  tab.store(:local, "restless-telephone.records", "damaged")
+  (screen, length) = (each(phones), each(0, 1200))
+  tab = open_muted("/", device: screen)
+  tab.store(:local, records_key, "damaged")
   jump_to(tab, Kept {
     number: [8, 6, 7, 5, 3, 0, 9],
     presses: keys("5".repeat(length)),
@@ -155,7 +131,7 @@ test "a try of any length fits, beside the notice, and its keypad never shifts" 
   expect tab.is_visible(css(".notice"))
   before = key_boxes(tab)
   tab.tap("Ask the operator")
-  var rng = random.new(length + Int(screen))
+  var rng = random.new(length + (phones.find(screen) else panic("not a phone")))
   for _ in 0..8 {
     key = css(".spots :nth-child({1 + rng.below(12)})")
     for _ in 0..2 {
@@ -168,8 +144,8 @@ test "a try of any length fits, beside the notice, and its keypad never shifts" 
 
 test "the longest captions fit" {
   set_time_limit(2m)
-  screen = each(Screen.all)
-  tab = open_on(screen, "/?dial=8675309")
+  screen = each(phones)
+  tab = open_muted("/?dial=8675309", device: screen)
   for key in ["5", "backspace", "backspace"] { tab.press(key) }
   expect caption(tab)[0] == "Nothing to erase, but it’s somewhere to put a finger."
   expect_to_fit(tab, screen)
@@ -181,8 +157,8 @@ test "the longest captions fit" {
 
 test "a call is worked out in pencil on the one screen, and a double tap on Dial it is no hint" {
   set_time_limit(2m)
-  (screen, gap) = (each(Screen.all), each(50ms, 500ms))
-  tab = open_on(screen, "/?dial=747")
+  (screen, gap) = (each(phones), each(50ms, 500ms))
+  tab = open_muted("/?dial=747", device: screen)
   (before, pencil) = (key_boxes(tab), tab.bounding_box("Pencil"))
   tab.tap("Pencil")
   for label in ["7", "4", "5", "8", "Call"] { tab.tap(button_for(label)) }
@@ -204,7 +180,8 @@ test "a call is worked out in pencil on the one screen, and a double tap on Dial
 
 test "no double tap on a pencil button starts over or asks the operator" {
   set_time_limit(2m)
-  tab = open_on(each(Screen.all), "/?dial=589")
+  screen = each(phones)
+  tab = open_muted("/?dial=589", device: screen)
   tab.press("5")
   double_tap(tab, "Pencil", 150ms)
   for key in ["p", "8"] { tab.press(key) }
@@ -219,7 +196,7 @@ test "no double tap on a pencil button starts over or asks the operator" {
 }
 
 test "a look by touch doesn't outlast the pencil, and let one tap press for real" {
-  tab = open_on(:small, "/?dial=589")
+  tab = open_muted("/?dial=589", device: phones[0])
   tab.tap(button_for("5"))
   for _ in 0..2 { tab.fire_event("Pencil", "click") }
   tab.tap(button_for("5"))
@@ -228,9 +205,9 @@ test "a look by touch doesn't outlast the pencil, and let one tap press for real
 
 test "the pencil's longest count and captions fit, after a try of any length" {
   set_time_limit(4m)
-  (screen, length) = (each(Screen.all), each(0, 1200))
-  tab = open_on(screen, "/")
-  tab.store(:local, "restless-telephone.records", "damaged")
+  (screen, length) = (each(phones), each(0, 1200))
+  tab = open_muted("/", device: screen)
+  tab.store(:local, records_key, "damaged")
   presses = keys("5".repeat(length))
   jump_to(tab, Kept { number: [8, 6, 7, 5, 3, 0, 9], presses, had_hint: true })
   before = key_boxes(tab)
@@ -264,8 +241,8 @@ test "the pencil's longest count and captions fit, after a try of any length" {
 
 test "the pencil's other long captions fit" {
   set_time_limit(2m)
-  screen = each(Screen.all)
-  tab = open_on(screen, "/?dial=589")
+  screen = each(phones)
+  tab = open_muted("/?dial=589", device: screen)
   for key in ["p", "5", "backspace", "backspace"] { tab.press(key) }
   expect caption(tab)[0].starts_with("Nothing to erase") and caption(tab).size == 3
   expect_to_fit(tab, screen)
@@ -276,8 +253,8 @@ test "the pencil's other long captions fit" {
 
 test "a link's longest plan fits, and can be copied without shifting the keys" {
   set_time_limit(2m)
-  screen = each(Screen.all)
-  tab = open_on(screen, "/?dial=8675309")
+  screen = each(phones)
+  tab = open_muted("/?dial=8675309", device: screen)
   before = key_boxes(tab)
   address = "/?dial=8675309&plan={"5".repeat(40)}"
   tab.visit(address)
@@ -295,7 +272,7 @@ test "a link's longest plan fits, and can be copied without shifting the keys" {
 const save_failure = "Your changes couldn't be saved on this device."
 
 // The message is on the first screen, and clear of the game and of every other button.
-fn expect_the_failure_to_cover_nothing(tab: BrowserTab, screen: Screen) {
+fn expect_the_failure_to_cover_nothing(tab: BrowserTab, screen: Device) {
   message = tab.bounding_box(css("[role=alert]", showing: save_failure))
   expect holds(window_of(screen), message)
   parts = ".spots button, .display, .caption, .note, .actions button, nav button, .answer"
@@ -305,8 +282,8 @@ fn expect_the_failure_to_cover_nothing(tab: BrowserTab, screen: Screen) {
 
 test "the message that a record couldn't be saved covers nothing in the next call" {
   set_time_limit(2m)
-  screen = each(Screen.all)
-  tab = open_on(screen, "/?dial=589")
+  screen = each(phones)
+  tab = open_muted("/?dial=589", device: screen)
   before = key_boxes(tab)
   tab.set_storage_full(true)
   for key in ["5", "8", "9", "c"] { tab.press(key) }
@@ -322,10 +299,10 @@ type Saving = sound | record | both
 
 test "whatever can't be saved, the player is told, and nothing is covered or moved" {
   set_time_limit(2m)
-  (screen, saving, is_damaged) = (each(Screen.all), each(Saving.all), each(false, true))
-  tab = open_on(screen, "/?dial=589")
+  (screen, saving, is_damaged) = (each(phones), each(Saving.all), each(false, true))
+  tab = open_muted("/?dial=589", device: screen)
   before = key_boxes(tab)
-  if is_damaged { tab.store(:local, "restless-telephone.records", "damaged") }
+  if is_damaged { tab.store(:local, records_key, "damaged") }
   tab.set_storage_full(true)
   if saving != :record { tab.tap("Turn the sound on") }
   if saving != :sound {

@@ -1,20 +1,13 @@
 // Sending a friend your presses, and opening theirs.
 import test_tabs { BrowserTab, css, open_tab, wait }
 import ./helpers {
-  address_in, caption, count, dial, display, finger, layout, note, plan, quiet_tab, stars_won,
-  tally,
+  address_in, caption, count, dial, display, finger, layout, note, open_muted, plan, records_key,
+  stars_won, tally,
 }
 
 with test_tabs
 
-const records_key = "restless-telephone.records"
 const bad_presses = "That link's presses can't be dialed."
-
-fn open(address: Str) -> BrowserTab {
-  tab = quiet_tab()
-  tab.visit(address)
-  tab
-}
 
 // Each toast's words, without its button.
 fn messages(tab: BrowserTab) -> List<Text> {
@@ -32,7 +25,7 @@ fn copy_presses(tab: BrowserTab) -> Text {
 }
 
 test "the link has the real presses and then the plan, with the pencil up or down" {
-  tab = open("/?dial=747")
+  tab = open_muted("/?dial=747")
   expect tab.is_disabled("Copy my presses")
   for key in ["7", "4", "p", "5", "8"] { tab.press(key) }
   link = copy_presses(tab)
@@ -47,7 +40,7 @@ test "the link has the real presses and then the plan, with the pencil up or dow
 }
 
 test "a connected call can be copied, beside its challenge, but the operator's can't" {
-  tab = open("/?dial=007&plan=5e8e007c")
+  tab = open_muted("/?dial=007&plan=5e8e007c")
   tab.click("Dial it")
   wait(1s)
   link = copy_presses(tab)
@@ -64,7 +57,7 @@ test "a connected call can be copied, beside its challenge, but the operator's c
 }
 
 test "forty presses in all can be copied, and forty-one can't" {
-  tab = open("/?dial=589")
+  tab = open_muted("/?dial=589")
   dial(tab, "5".repeat(30))
   tab.press("p")
   dial(tab, "5".repeat(11))
@@ -74,7 +67,7 @@ test "forty presses in all can be copied, and forty-one can't" {
 }
 
 test "a link opens in pencil, as an ordinary plan" {
-  tab = open("/?dial=747&plan=7458")
+  tab = open_muted("/?dial=747&plan=7458")
   expect tab.attribute("Pencil", "aria-pressed") == "true" and messages(tab) == []
   expect count(tab) == "0 + 4 / par 8" and display(tab) == "74[58]"
   expect layout(tab) == "1 5 2 4 8 3 6 Call 7 0 Erase 9" and finger(tab) == "Call"
@@ -85,7 +78,7 @@ test "a link opens in pencil, as an ordinary plan" {
 }
 
 test "a link that would connect earns nothing until it's dialed, and isn't a hint" {
-  tab = open("/?dial=007&plan=5e8e007c")
+  tab = open_muted("/?dial=007&plan=5e8e007c")
   wait(1s)
   expect caption(tab) == ["That would connect in 8 presses, for three stars."]
   expect tab.count(css(".answer")) == 0 and tally(tab) == ["0", "8", "–"]
@@ -95,7 +88,7 @@ test "a link that would connect earns nothing until it's dialed, and isn't a hin
 }
 
 test "a link that would beat a record leaves it alone" {
-  tab = open("/?dial=589")
+  tab = open_muted("/?dial=589")
   dial(tab, "580<C9C")
   before = tab.stored(:local, records_key)
   tab.visit("/?dial=589&plan=589C")
@@ -103,7 +96,7 @@ test "a link that would beat a record leaves it alone" {
 }
 
 test "a link replaces a try at the same number, and R drops its plan for good" {
-  tab = open("/?dial=589")
+  tab = open_muted("/?dial=589")
   dial(tab, "58")
   tab.visit("/?dial=589&plan=580E")
   expect count(tab) == "0 + 4 / par 4" and display(tab) == "58"
@@ -115,7 +108,7 @@ test "a link replaces a try at the same number, and R drops its plan for good" {
 }
 
 test "the hint and the plan of the try that a link replaces go with it" {
-  tab = open(each("/?dial=589", "/?dial=747"))
+  tab = open_muted(each("/?dial=589", "/?dial=747"))
   for key in ["5", "o", "p", "5"] { tab.press(key) }
   tab.visit("/?dial=589&plan=589C")
   tab.reload()
@@ -123,7 +116,7 @@ test "the hint and the plan of the try that a link replaces go with it" {
 }
 
 test "a reload brings back what's been done since a link opened, and not the link" {
-  tab = open("/?dial=589&plan=580")
+  tab = open_muted("/?dial=589&plan=580")
   expect tab.address() == "/?dial=589"
   tab.reload()
   expect count(tab) == "0 + 3 / par 4"
@@ -148,7 +141,7 @@ test "a reload brings back what's been done since a link opened, and not the lin
 }
 
 test "a link opens when storage is full, and the try that it replaced doesn't come back" {
-  tab = open("/?dial=589")
+  tab = open_muted("/?dial=589")
   dial(tab, "58")
   tab.set_storage_full(true)
   tab.visit("/?dial=589&plan=580E")
@@ -169,13 +162,13 @@ test "a link whose presses can't be dialed says so, and opens its number" {
     ("747", "7%"),
   )
 
-  tab = open("/?dial={number}&plan={presses}")
+  tab = open_muted("/?dial={number}&plan={presses}")
   expect_fresh(tab, number)
   expect messages(tab) == [bad_presses]
 }
 
 test "a link may have forty presses" {
-  tab = open("/?dial=589&plan={"5".repeat(40)}")
+  tab = open_muted("/?dial=589&plan={"5".repeat(40)}")
   expect count(tab) == "0 + 40 / par 4" and messages(tab) == []
 }
 
@@ -189,13 +182,13 @@ test "an empty plan is no plan, and one without a number is ignored" {
     ("dial=7&plan=x", "589", "That link has no number that can be dialed."),
   )
 
-  tab = open("/?{query}")
+  tab = open_muted("/?{query}")
   expect_fresh(tab, number)
   expect messages(tab).join(" ") == said
 }
 
 test "a plan that isn't used leaves the tab its own try and plan" {
-  tab = open("/?dial=747")
+  tab = open_muted("/?dial=747")
   for key in ["7", "4", "p", "5"] { tab.press(key) }
   query = each("dial=747&plan=79", "dial=747&plan=", "plan=7", "dial=7&plan=7")
   tab.visit("/?{query}")
@@ -204,13 +197,13 @@ test "a plan that isn't used leaves the tab its own try and plan" {
 }
 
 test "the help mentions the button" {
-  tab = open("/")
+  tab = open_muted("/")
   tab.click("How to play")
   expect tab.has_text(css(".help ol"), "Copy my presses gives you a link")
 }
 
 test "a bad plan for another number drops the tab's try, and stays in the address" {
-  tab = open("/?dial=747")
+  tab = open_muted("/?dial=747")
   for key in ["7", "4", "p", "5", "8"] { tab.press(key) }
   tab.visit("/?dial=589&plan=5x")
   expect note(tab)[2] == "589" and count(tab) == "0 / par 4" and messages(tab) == [bad_presses]
@@ -220,7 +213,7 @@ test "a bad plan for another number drops the tab's try, and stays in the addres
 }
 
 test "a number may have a hyphen, which the address loses only along with a plan" {
-  tab = open("/?dial=867-5309&plan=28")
+  tab = open_muted("/?dial=867-5309&plan=28")
   expect note(tab)[1] == "Jenny" and count(tab) == "0 + 2 / par 14"
   expect tab.address() == "/?dial=8675309"
   expect copy_presses(tab).ends_with("/?dial=8675309&plan=28")

@@ -2,8 +2,8 @@
 import json
 import random
 import test_tabs { BrowserTab, css, open_tab, wait }
-import ./helpers { address_in, caption, count, layout, note, plan, stars_won, tally }
 import ./book
+import ./helpers { address_in, caption, count, layout, note, plan, records_key, stars_won, tally }
 import ./keypad { Spot, symbol }
 import ./model { Model }
 
@@ -247,7 +247,7 @@ fn play(steps: [Step]) -> Session {
       expect tab.count(css(".spots > :nth-child({phone.finger + 1})[aria-current]")) == 1
     }
 
-    saved = tab.stored(:local, "restless-telephone.records") else `{"best":{}}`
+    saved = tab.stored(:local, records_key) else `{"best":{}}`
     expect json.decode<Saved>(saved).best == session.best
   }
 
