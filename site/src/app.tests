@@ -1,11 +1,11 @@
 import test_tabs { css, open_tab, role, wait }
-import ./helpers { button_for, caption, dial, display, layout, tally }
+import ./helpers { button_for, caption, dial, display, finger, layout, ordinary_layout, tally }
 
 with test_tabs
 
 test "a digit shows on the display, and its habit moves the buttons and the caps alike" {
   tab = open_tab("/")
-  expect layout(tab) == "1 2 3 4 5 6 7 8 9 Erase 0 Call"
+  expect layout(tab) == ordinary_layout
   dial(tab, "5")
   expect display(tab) == "5"
   expect layout(tab) == "4 1 2 7 5 3 Erase 8 6 0 Call 9"
@@ -17,7 +17,7 @@ test "a digit shows on the display, and its habit moves the buttons and the caps
 test "the keys that are lit are the ones around the finger" {
   tab = open_tab("/")
   dial(tab, "1")
-  expect tab.name_of(css(".spots [aria-current]")) == "3"
+  expect finger(tab) == "3"
   expect tab.texts(css(".cap:not(.far)")) == ["1", "3", "4", "5"]
   expect tab.count(css(".spots :not([aria-disabled=true])")) == 4
 }
@@ -25,7 +25,7 @@ test "the keys that are lit are the ones around the finger" {
 test "a key that's out of reach does nothing" {
   tab = open_tab("/")
   tab.click(button_for("0"))
-  expect display(tab) == "" and layout(tab) == "1 2 3 4 5 6 7 8 9 Erase 0 Call"
+  expect display(tab) == "" and layout(tab) == ordinary_layout
 }
 
 test "erasing takes off the last digit and leaves the layout" {

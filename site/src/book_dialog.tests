@@ -1,9 +1,7 @@
 import test_tabs { BrowserTab, css, open_tab, role, wait }
-import ./helpers { dial, display, note, tally }
+import ./helpers { choose_in_the_book, dial, display, note, tally }
 
 with test_tabs
-
-fn entry(name: Str) -> Text { css(".entry b", text: name) }
 
 fn type_number(tab: BrowserTab, text: Str) {
   tab.type("Any other number", text)
@@ -26,8 +24,7 @@ test "the book shows each call's number, par and stars" {
 test "choosing a call starts it afresh, and a reload comes back to it" {
   tab = open_tab("/")
   dial(tab, "5")
-  tab.click("Phone book")
-  tab.click(entry("The Moon"))
+  choose_in_the_book(tab, "The Moon")
   expect note(tab) == ["Call 16 of 18", "The Moon", "384400"]
   expect display(tab) == "" and tally(tab) == ["0", "12", "–"] and tab.count(role(:dialog)) == 0
   tab.reload()
@@ -70,8 +67,7 @@ test "text that isn't a number is turned down until it's mended" {
 
 test "a friend gets the same number of the day, and a link to it works" {
   tab = open_tab("/")
-  tab.click("Phone book")
-  tab.click(entry("The number of the day"))
+  choose_in_the_book(tab, "The number of the day")
   expect note(open_tab(tab.address(), browser: "friend")) == note(tab)
 }
 

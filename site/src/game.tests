@@ -2,7 +2,8 @@ import test_tabs { BrowserTab, css, open_tab, wait }
 import ./attempt { Kept }
 import ./book
 import ./helpers {
-  button_for, caption, count, dial, display, layout, note, plant_try, records_key, stars_won, tally,
+  button_for, caption, count, dial, display, failure_notice, finger, layout, note, ordinary_layout,
+  plant_try, records_key, stars_in_the_book, stars_won, tally,
 }
 import ./phone { keys }
 
@@ -22,7 +23,7 @@ test "a call in par earns three stars, and leads on to the next" {
   tab.click("Next call")
   expect note(tab) == ["Call 2 of 18", "The diner", "86"]
   expect tally(tab) == ["0", "5", "–"]
-  expect display(tab) == "" and layout(tab) == "1 2 3 4 5 6 7 8 9 Erase 0 Call"
+  expect display(tab) == "" and layout(tab) == ordinary_layout
 }
 
 test "mistakes, erasing and wrong numbers all count as presses" {
@@ -43,8 +44,8 @@ test "starting over puts back the keys, the finger and the count" {
   dial(tab, "14")
   expect tab.count(css(".trail .unused")) == 2
   tab.click("Start over")
-  expect display(tab) == "" and layout(tab) == "1 2 3 4 5 6 7 8 9 Erase 0 Call"
-  expect tab.name_of(css(".spots [aria-current]")) == "5" and tally(tab)[0] == "0"
+  expect display(tab) == "" and layout(tab) == ordinary_layout
+  expect finger(tab) == "5" and tally(tab)[0] == "0"
 }
 
 test "a worse try leaves the record alone" {
@@ -151,8 +152,7 @@ test "the whole book can be played through in par" {
   }
 
   expect tab.is_visible("You’ve called everyone in the book!")
-  tab.click("Phone book")
-  expect tab.texts(css(".total")) == ["54 of 54 stars"]
+  expect stars_in_the_book(tab) == "54 of 54 stars"
 }
 
 test "two tabs that dial at the same time keep both records" {
@@ -161,8 +161,7 @@ test "two tabs that dial at the same time keep both records" {
   dial(second, "860<")
   dial(first, "9C")
   dial(second, "C")
-  first.click("Phone book")
-  expect first.texts(css(".total")) == ["6 of 54 stars"]
+  expect stars_in_the_book(first) == "6 of 54 stars"
 }
 
 test "a tab that slept through another's record doesn't write over it" {
@@ -171,8 +170,7 @@ test "a tab that slept through another's record doesn't write over it" {
   tab.store(:local, records_key, other, is_heard: false)
   dial(tab, "589C")
   tab.reload()
-  tab.click("Phone book")
-  expect tab.texts(css(".total")) == ["6 of 54 stars"]
+  expect stars_in_the_book(tab) == "6 of 54 stars"
 }
 
 test "a record that couldn't be saved is reported, and is saved with the next one" {
@@ -180,37 +178,35 @@ test "a record that couldn't be saved is reported, and is saved with the next on
   tab.set_storage_full(true)
   dial(tab, "589C")
   wait(1s)
-  expect tab.is_visible("Your changes couldn't be saved on this device.")
+  expect tab.is_visible(failure_notice)
   tab.set_storage_full(false)
   tab.click("Next call")
   dial(tab, "860<C")
   tab.reload()
-  tab.click("Phone book")
-  expect tab.texts(css(".total")) == ["6 of 54 stars"]
+  expect stars_in_the_book(tab) == "6 of 54 stars"
 }
 
 test "the notice of a failed save stays until that save has been made" {
-  notice = "Your changes couldn't be saved on this device."
   tab = open_tab("/")
   tab.set_storage_full(true)
   for _ in 0..2 {
     dial(tab, "589C")
     tab.press("r")
-    expect tab.is_visible(notice)
+    expect tab.is_visible(failure_notice)
   }
 
   tab.set_storage_full(false)
   tab.click("Turn the sound off")
-  expect tab.is_visible(notice)
+  expect tab.is_visible(failure_notice)
   dial(tab, "589C")
-  expect not tab.is_visible(notice)
+  expect not tab.is_visible(failure_notice)
 
   tab.set_storage_full(true)
   tab.click("Turn the sound on")
-  expect tab.is_visible(notice)
+  expect tab.is_visible(failure_notice)
   tab.set_storage_full(false)
   tab.click("Turn the sound off")
-  expect not tab.is_visible(notice)
+  expect not tab.is_visible(failure_notice)
 }
 
 // This is the example in README.md.

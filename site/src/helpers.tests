@@ -13,6 +13,10 @@ pub const try_key = "restless-telephone.try"
 pub const plan_key = "restless-telephone.plan"
 const muted_key = "restless-telephone.muted"
 
+pub const ordinary_layout = "1 2 3 4 5 6 7 8 9 Erase 0 Call"
+pub const damage_notice = "Some of your saved stars couldn't be read."
+pub const failure_notice = "Your changes couldn't be saved on this device."
+
 pub data Device {
   width: Int = 1280,
   height: Int = 800,
@@ -78,6 +82,16 @@ pub fn double_tap(tab: BrowserTab, label: Str, gap: Duration) {
   }
 }
 
+pub fn choose_in_the_book(tab: BrowserTab, name: Str) {
+  tab.click("Phone book")
+  tab.click(css(".entry b", text: name))
+}
+
+pub fn copy_presses(tab: BrowserTab) -> Text {
+  tab.click("Copy my presses")
+  tab.copied() else panic("nothing was copied")
+}
+
 pub fn button_for(label: Str) -> Text { css(".spots [aria-label='{label}']") }
 
 // The labels of the keypad's buttons, row by row.
@@ -90,6 +104,14 @@ pub fn miniature(tab: BrowserTab) -> Text {
   List
     .filled_by(12, i => tab.attribute(css(".miniature > :nth-child({i + 1})"), "data-key") else "")
     .join(" ")
+}
+
+// The moves that the arrows on the keypad show, such as "0 to 3".
+pub fn arrows(tab: BrowserTab) -> List<Text> {
+  List.filled_by(
+    tab.count(css(".keys .arrow")),
+    i => tab.attribute(css(".keys .arrows > :nth-child({i + 2})"), "data-move") else "",
+  )
 }
 
 // A link's path and query, without the site.
@@ -119,6 +141,19 @@ pub fn caption(tab: BrowserTab) -> List<Text> { tab.texts(css(".caption p")) }
 // The note's heading, name and number.
 pub fn note(tab: BrowserTab) -> List<Text> { tab.texts(css(".note > *"))[..3] }
 
+// Each toast's words, without its button.
+pub fn messages(tab: BrowserTab) -> List<Text> {
+  tab.texts(css(".toasts [data-kind]")).map(text => text.replace(" ×", ""))
+}
+
+// What the phone book says of the stars so far, such as "6 of 54 stars".
+pub fn stars_in_the_book(tab: BrowserTab) -> Text {
+  tab.click("Phone book")
+  shown = tab.texts(css(".total")).join("")
+  tab.click("Close")
+  shown
+}
+
 pub fn stars_won(tab: BrowserTab) -> Int { tab.count(css(".answer .earned")) }
 
 // The digits on the display, with the wrong ones in brackets.
@@ -126,4 +161,11 @@ pub fn display(tab: BrowserTab) -> Text {
   right = tab.texts(css(".digits span")).join("")
   wrong = tab.texts(css(".digits del")).join("")
   if wrong.is_empty() { right } else { "{right}[{wrong}]" }
+}
+
+// The call is to this number, and has no press, no plan and no pencil.
+pub fn expect_fresh(tab: BrowserTab, dialed: Str) {
+  expect note(tab)[2] == dialed and display(tab) == "" and layout(tab) == ordinary_layout
+  expect tally(tab)[0] == "0" and count(tab) == "0 / par {tally(tab)[1]}"
+  expect plan(tab) == "" and tab.attribute("Pencil", "aria-pressed") == "false"
 }

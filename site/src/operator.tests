@@ -59,7 +59,7 @@ test "the operator answers after 2,000 presses, in the memory that a short try n
 }
 
 // A try of just this many presses, which doesn't connect.
-fn wander(goal: Puzzle, length: Int, seed: Int) -> Phone {
+fn random_try(goal: Puzzle, length: Int, seed: Int) -> Phone {
   var rng = random.new(seed), phone = Phone(goal.number)
 
   // Some tries pile up wrong digits, and others erase them when they can.
@@ -81,7 +81,7 @@ test "however long the try, asking takes no more memory, and the hints lead to a
   set_time_limit(2m)
   (position, length, seed) = (each(0, 9, 17), each(41, 700, 5000), each(0, 1))
   goal = book.listings[position].errand().puzzle
-  var phone = wander(goal, length, seed), route = copy goal.route
+  var phone = random_try(goal, length, seed), route = copy goal.route
   :press(_, promised) = advice_within_memory(goal, phone) else return
   var model = model_of(phone)
   for _ in 0..promised {
@@ -124,7 +124,7 @@ test "a try of up to 40 presses gets a hint whenever the plain search finds one"
   set_time_limit(2m)
   (position, length, seed) = (each(0, 9, 13, 17), each(3, 12, 40), each(0, 1))
   goal = book.listings[position].errand().puzzle
-  phone = wander(goal, length, seed)
+  phone = random_try(goal, length, seed)
   (remaining, positions) = search_plainly(model_of(phone)) else return
   expect first_advice(goal, phone) is :press(_, promised) and promised == remaining
 

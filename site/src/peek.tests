@@ -1,14 +1,7 @@
-import test_tabs { BrowserTab, css, open_tab }
-import ./helpers { Device, button_for, caption, display, miniature, open_muted, tally }
+import test_tabs { css, open_tab }
+import ./helpers { Device, arrows, button_for, caption, display, miniature, open_muted, tally }
 
 with test_tabs
-
-fn arrows(tab: BrowserTab) -> List<Text> {
-  List.filled_by(
-    tab.count(css(".keys .arrow")),
-    i => tab.attribute(css(".keys .arrows > :nth-child({i + 2})"), "data-move") else "",
-  )
-}
 
 test "pointing at a key shows what it would do, without pressing it" {
   tab = open_tab("/")

@@ -1,13 +1,11 @@
 // Working a call out in pencil.
 import test_tabs { BrowserTab, css, open_tab, wait }
 import ./helpers {
-  Device, button_for, caption, count, dial, display, finger, layout, miniature, open_muted, plan,
-  stars_won, tally,
+  Device, button_for, caption, choose_in_the_book, count, dial, display, finger, layout, miniature,
+  open_muted, ordinary_layout, plan, stars_won, tally,
 }
 
 with test_tabs
-
-const ordinary = "1 2 3 4 5 6 7 8 9 Erase 0 Call"
 
 // Makes some presses for real, picks up the pencil, and makes some more.
 fn sketching(number: Str, real: Str, pencilled: Str) -> BrowserTab {
@@ -61,7 +59,7 @@ test "a plan outlasts putting the pencil down, for as long as the real presses f
   tab = sketching("747", "", "7458")
   for key in ["p", "u", "d"] {
     tab.press(key)
-    expect layout(tab) == ordinary and count(tab) == "0 / par 8" and plan(tab) == "7 4 5 8"
+    expect layout(tab) == ordinary_layout and count(tab) == "0 / par 8" and plan(tab) == "7 4 5 8"
   }
 
   for key in ["0", "7"] { tab.press(key) }
@@ -184,10 +182,7 @@ test "whatever drops a try drops its plan, and puts the pencil down" {
   match each(0..3) {
     0 => tab.press("r")
     1 => tab.click("Start over")
-    else => {
-      tab.click("Phone book")
-      tab.click(css(".entry b", text: "The airport"))
-    }
+    else => choose_in_the_book(tab, "The airport")
   }
 
   expect count(tab) == "0 / par 8" and plan(tab) == "" and tab.is_disabled("Start over")

@@ -1,48 +1,43 @@
 // Saved records that have been damaged.
 import json
 import random
-import test_tabs { BrowserTab, css, open_tab }
+import test_tabs { open_tab }
 import ./book
-import ./helpers { dial, note, open_muted, records_key, unread_records_key }
+import ./helpers {
+  damage_notice, dial, note, open_muted, records_key, stars_in_the_book, unread_records_key,
+}
 import ./number
 import ./score { Records, Score }
 
 with test_tabs
 
-const notice = "Some of your saved stars couldn't be read."
-
 const nine_stars_for_the_diner = `{"best":{"589":{"stars":3,"presses":4},`
   + `"86":{"stars":9,"presses":5},"24":{"stars":2,"presses":9}}}`
 
-fn total(tab: BrowserTab) -> Text {
-  tab.click("Phone book")
-  shown = tab.texts(css(".total")).join("")
-  tab.click("Close")
-  shown
-}
-
 test "one damaged record leaves the others, and there's a notice until the next save" {
   tab = open_muted("/", records: nine_stars_for_the_diner)
-  expect total(tab) == "5 of 54 stars"
-  expect tab.is_visible(notice) and note(tab)[1] == "The diner"
+  expect stars_in_the_book(tab) == "5 of 54 stars"
+  expect tab.is_visible(damage_notice) and note(tab)[1] == "The diner"
   tab.reload()
-  expect tab.is_visible(notice)
+  expect tab.is_visible(damage_notice)
   dial(tab, "860<C")
-  expect not tab.is_visible(notice)
+  expect not tab.is_visible(damage_notice)
   tab.reload()
-  expect not tab.is_visible(notice) and total(tab) == "8 of 54 stars"
+  expect not tab.is_visible(damage_notice) and stars_in_the_book(tab) == "8 of 54 stars"
   expect tab.stored(:local, unread_records_key) == some(nine_stars_for_the_diner)
 }
 
 test "text that can't be read at all leaves no records, and a notice" {
   saved = each(`{"best":`, "", "[]", `{"best":7}`)
   tab = open_muted("/", records: saved)
-  expect tab.is_visible(notice) and note(tab)[1] == "Grandma" and total(tab) == "0 of 54 stars"
+  expect tab.is_visible(damage_notice)
+    and note(tab)[1] == "Grandma"
+    and stars_in_the_book(tab) == "0 of 54 stars"
   dial(tab, "589C")
-  expect not tab.is_visible(notice) and tab.stored(:local, unread_records_key) == some(saved)
+  expect not tab.is_visible(damage_notice) and tab.stored(:local, unread_records_key) == some(saved)
 }
 
-test "a first visit has no notice" { expect not open_muted("/").is_visible(notice) }
+test "a first visit has no notice" { expect not open_muted("/").is_visible(damage_notice) }
 
 const damaged_scores: List<Text> = [
   `{"stars":0,"presses":5}`,
@@ -80,8 +75,8 @@ test "a record that can be read is shown and saved again, whatever is beside it"
 
   rng.shuffle(edit entries)
   tab = open_muted("/", records: `{"best":{` + entries.join(",") + "}}")
-  expect total(tab) == "{good.values().sum(score => score.stars)} of 54 stars"
-  expect tab.is_visible(notice)
+  expect stars_in_the_book(tab) == "{good.values().sum(score => score.stars)} of 54 stars"
+  expect tab.is_visible(damage_notice)
 
   dial(tab, "589C")
   good["589"] = Score { stars: 3, presses: 4 }
@@ -94,18 +89,18 @@ test "a record that can be read is shown and saved again, whatever is beside it"
 test "a call that beats no record still saves the good ones, and ends the notice in every tab" {
   (tab, other) = (open_muted("/", records: nine_stars_for_the_diner), open_tab("/"))
   tab.visit("/?dial=589")
-  expect other.is_visible(notice)
+  expect other.is_visible(damage_notice)
   dial(tab, "580<C9C")
-  expect not tab.is_visible(notice) and not other.is_visible(notice)
+  expect not tab.is_visible(damage_notice) and not other.is_visible(damage_notice)
   tab.reload()
-  expect not tab.is_visible(notice) and total(tab) == "5 of 54 stars"
+  expect not tab.is_visible(damage_notice) and stars_in_the_book(tab) == "5 of 54 stars"
 }
 
 test "a tab that slept through the damage keeps the good records too" {
   tab = open_muted("/")
   tab.store(:local, records_key, nine_stars_for_the_diner, is_heard: false)
   dial(tab, "589C")
-  expect total(tab) == "5 of 54 stars"
+  expect stars_in_the_book(tab) == "5 of 54 stars"
   expect tab.stored(:local, unread_records_key) == some(nine_stars_for_the_diner)
 }
 
@@ -113,18 +108,18 @@ test "a save that fails leaves the notice, and the next one sets the old text as
   tab = open_muted("/", records: nine_stars_for_the_diner)
   tab.set_storage_full(true)
   dial(tab, "860<C")
-  expect tab.is_visible(notice) and total(tab) == "8 of 54 stars"
+  expect tab.is_visible(damage_notice) and stars_in_the_book(tab) == "8 of 54 stars"
   tab.set_storage_full(false)
   tab.press("r")
   dial(tab, "860<C")
-  expect not tab.is_visible(notice) and total(tab) == "8 of 54 stars"
+  expect not tab.is_visible(damage_notice) and stars_in_the_book(tab) == "8 of 54 stars"
   expect tab.stored(:local, unread_records_key) == some(nine_stars_for_the_diner)
 }
 
 test "a number that's been saved twice keeps its better record" {
   (better, worse) = (`"86":{"stars":3,"presses":5}`, `"86":{"stars":1,"presses":5}`)
   both = each("{better},{worse}", "{worse},{better}")
-  expect total(open_muted("/", records: `{"best":{` + both + "}}")) == "3 of 54 stars"
+  expect stars_in_the_book(open_muted("/", records: `{"best":{` + both + "}}")) == "3 of 54 stars"
 }
 
 test "text that's set aside takes the place of any that was before" {
@@ -134,8 +129,8 @@ test "text that's set aside takes the place of any that was before" {
   second = `{"best":{"589":{"stars":3,"presses":4},"24":7}}`
   tab.store(:local, records_key, second)
   tab.visit("/?dial=86")
-  expect tab.is_visible(notice)
+  expect tab.is_visible(damage_notice)
   dial(tab, "860<C")
-  expect not tab.is_visible(notice) and total(tab) == "6 of 54 stars"
+  expect not tab.is_visible(damage_notice) and stars_in_the_book(tab) == "6 of 54 stars"
   expect tab.stored(:local, unread_records_key) == some(second)
 }

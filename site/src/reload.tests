@@ -2,18 +2,12 @@
 import test_tabs { BrowserTab, css, wait }
 import ./attempt { Kept }
 import ./helpers {
-  caption, count, dial, display, jump_to, layout, note, open_muted, plan, plan_key, plant_try,
-  stars_won, tally, try_key,
+  caption, choose_in_the_book, count, dial, display, expect_fresh, finger, jump_to, layout, note,
+  open_muted, plan, plan_key, plant_try, stars_won, tally, try_key,
 }
 import ./phone { keys }
 
 with test_tabs
-
-fn expect_fresh(tab: BrowserTab, number: Str) {
-  expect note(tab)[2] == number and display(tab) == "" and tally(tab)[0] == "0"
-  expect layout(tab) == "1 2 3 4 5 6 7 8 9 Erase 0 Call"
-  expect plan(tab) == "" and not count(tab).contains("+")
-}
 
 test "a reload brings back an unfinished try, but not a connected one" {
   tab = open_muted("/?dial=747")
@@ -22,7 +16,7 @@ test "a reload brings back an unfinished try, but not a connected one" {
   expect display(tab) == "74[58]" and tally(tab)[0] == "4"
   expect tab.texts(css(".trail > :not(.unused)")) == ["7", "4", "5", "8"]
   expect layout(tab) == "1 5 2 4 8 3 6 Call 7 0 Erase 9"
-  expect tab.name_of(css(".spots [aria-current]")) == "Call"
+  expect finger(tab) == "Call"
   dial(tab, "<<7C")
   expect tally(tab)[0] == "8" and stars_won(tab) == 3
   tab.reload()
@@ -94,13 +88,7 @@ test "a page that Back shows again keeps its own try" {
 test "a try that R or the phone book has dropped doesn't come back" {
   tab = open_muted("/?dial=747")
   dial(tab, "74")
-  if each(false, true) {
-    tab.press("r")
-  } else {
-    tab.click("Phone book")
-    tab.click(css(".entry b", text: "The airport"))
-  }
-
+  if each(false, true) { tab.press("r") } else { choose_in_the_book(tab, "The airport") }
   tab.reload()
   expect_fresh(tab, "747")
 }

@@ -6,8 +6,8 @@ import ./attempt { Kept }
 import ./book
 import ./directory
 import ./helpers {
-  Device, address_in, button_for, caption, count, double_tap, finish_the_book, jump_to, miniature,
-  open_muted, phones, records_key, stars_won,
+  Device, address_in, button_for, caption, count, damage_notice, double_tap, failure_notice,
+  finish_the_book, jump_to, miniature, open_muted, phones, records_key, stars_won,
 }
 import ./number
 import ./phone { dialing, keys }
@@ -269,11 +269,9 @@ test "a link's longest plan fits, and can be copied without shifting the keys" {
   expect key_boxes(tab).map(key => BoundingBox { ..key, y: key.y - scrolled }) == before
 }
 
-const save_failure = "Your changes couldn't be saved on this device."
-
 // The message is on the first screen, and clear of the game and of every other button.
 fn expect_the_failure_to_cover_nothing(tab: BrowserTab, screen: Device) {
-  message = tab.bounding_box(css("[role=alert]", showing: save_failure))
+  message = tab.bounding_box(css("[role=alert]", showing: failure_notice))
   expect holds(window_of(screen), message)
   parts = ".spots button, .display, .caption, .note, .actions button, nav button, .answer"
   expect not tab.bounding_boxes(css(parts)).any(part => part.overlaps(message))
@@ -290,7 +288,7 @@ test "the message that a record couldn't be saved covers nothing in the next cal
   wait(1s)
   tab.press("enter")
   wait(15s)
-  expect count(tab) == "0 / par 5" and tab.is_visible(save_failure) and key_boxes(tab) == before
+  expect count(tab) == "0 / par 5" and tab.is_visible(failure_notice) and key_boxes(tab) == before
   expect_the_failure_to_cover_nothing(tab, screen)
 }
 
@@ -312,7 +310,7 @@ test "whatever can't be saved, the player is told, and nothing is covered or mov
     tab.press("r")
   }
 
-  expect tab.is_visible("Some of your saved stars couldn't be read.") == is_damaged
+  expect tab.is_visible(damage_notice) == is_damaged
   expect key_boxes(tab) == before
   expect_the_failure_to_cover_nothing(tab, screen)
 }

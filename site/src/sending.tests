@@ -1,28 +1,13 @@
 // Sending a friend your presses, and opening theirs.
-import test_tabs { BrowserTab, css, open_tab, wait }
+import test_tabs { css, open_tab, wait }
 import ./helpers {
-  address_in, caption, count, dial, display, finger, layout, note, open_muted, plan, records_key,
-  stars_won, tally,
+  address_in, caption, copy_presses, count, dial, display, expect_fresh, finger, layout, messages,
+  note, open_muted, plan, records_key, stars_won, tally,
 }
 
 with test_tabs
 
 const bad_presses = "That link's presses can't be dialed."
-
-// Each toast's words, without its button.
-fn messages(tab: BrowserTab) -> List<Text> {
-  tab.texts(css(".toasts [data-kind]")).map(text => text.replace(" ×", ""))
-}
-
-fn expect_fresh(tab: BrowserTab, number: Str) {
-  expect note(tab)[2] == number and count(tab).starts_with("0 / par") and plan(tab) == ""
-  expect tab.attribute("Pencil", "aria-pressed") == "false"
-}
-
-fn copy_presses(tab: BrowserTab) -> Text {
-  tab.click("Copy my presses")
-  tab.copied() else panic("nothing was copied")
-}
 
 test "the link has the real presses and then the plan, with the pencil up or down" {
   tab = open_muted("/?dial=747")

@@ -3,7 +3,9 @@ import json
 import random
 import test_tabs { BrowserTab, css, open_tab, wait }
 import ./book
-import ./helpers { address_in, caption, count, layout, note, plan, records_key, stars_won, tally }
+import ./helpers {
+  address_in, caption, choose_in_the_book, count, layout, note, plan, records_key, stars_won, tally,
+}
 import ./keypad { Spot, symbol }
 import ./model { Model }
 
@@ -164,8 +166,7 @@ fn Session.take_step(edit self, tab: BrowserTab, step: Step) {
       @start(@callee)
     }
     :open(callee) => {
-      tab.click("Phone book")
-      tab.click(css(".entry b", text: callee.title))
+      choose_in_the_book(tab, callee.title)
       @start(callee)
     }
     :reload => {
@@ -254,26 +255,25 @@ fn play(steps: [Step]) -> Session {
   session
 }
 
-test "the page and its records agree with the plain telephone" {
-  set_time_limit(4m)
-  var rng = random.new(each(0..10))
-  steps = List.filled_by(30, _ => if rng.below(5) < 2 {
+// Two steps in five are presses, and the rest are drawn from `others`.
+fn draw_steps(size: Int, others: [Step], seed: Int) -> List<Step> {
+  var rng = random.new(seed)
+  List.filled_by(size, _ => if rng.below(5) < 2 {
     Step.press(rng.below(12))
   } else {
-    other_steps[rng.below(other_steps.size)]
+    others[rng.below(others.size)]
   })
+}
 
+test "the page and its records agree with the plain telephone" {
+  set_time_limit(4m)
+  steps = draw_steps(30, other_steps, each(0..10))
   expect not play(steps).best.is_empty()
 }
 
 test "the page and its records agree with the plain telephone, with the pencil in use" {
   set_time_limit(4m)
-  var rng = random.new(each(0..8))
-  steps = List.filled_by(40, _ => if rng.below(5) < 2 {
-    Step.press(rng.below(12))
-  } else {
-    pencil_steps[rng.below(pencil_steps.size)]
-  })
+  steps = draw_steps(40, pencil_steps, each(0..8))
 
   // Each session ends with a call that's dialed from a plan.
   expect not play(steps + [:open(:diner), :pencil, :finish, :dial_it]).best.is_empty()
@@ -281,12 +281,7 @@ test "the page and its records agree with the plain telephone, with the pencil i
 
 test "the page and its records agree with the plain telephone, with links copied and opened" {
   set_time_limit(4m)
-  var rng = random.new(each(0..6))
-  steps = List.filled_by(30, _ => if rng.below(5) < 2 {
-    Step.press(rng.below(12))
-  } else {
-    link_steps[rng.below(link_steps.size)]
-  })
+  steps = draw_steps(30, link_steps, each(0..6))
 
   // Each session ends with a hinted call, whose link is then dialed for three stars.
   session = play(steps + [:open(:diner), :ask, :finish, :open_own_link, :reload, :dial_it])

@@ -12,7 +12,7 @@ fn can_finish_within(phone: Phone, presses: Int) -> Bool {
 }
 
 // Takes each of these presses that happens to be in reach.
-fn wander(number: Number, presses: [Key]) -> Phone {
+fn pressing_where_possible(number: Number, presses: [Key]) -> Phone {
   var phone = Phone(number)
   for key in presses { _ = phone.press(key) }
   phone
@@ -55,7 +55,7 @@ test "the plain telephone can't beat the solver from partway through a call" {
 }
 
 test "a call can be finished after other presses" (number: Number, presses: List<Key>) {
-  phone = wander(number, presses)
+  phone = pressing_where_possible(number, presses)
   route = shortest_route(phone) else panic("no route")
   expect finishes(phone, route)
 }
