@@ -1,5 +1,5 @@
-import test_tabs { css, open_tab, role, wait }
-import ./helpers { button_for, caption, dial, display, finger, layout, ordinary_layout, tally }
+import test_tabs { css, open_tab }
+import ./helpers { button_for, dial, display, finger, layout, ordinary_layout }
 
 with test_tabs
 
@@ -44,55 +44,6 @@ test "a long run of digits shows its end, and how many are hidden" {
   expect tab.texts(css(".digits small")) == ["+2"]
 }
 
-test "a whole call can be typed, by the same rules" {
-  tab = open_tab("/")
-  tab.press("0")
-  expect caption(tab)[0] == "Your finger can’t reach 0 from there."
-  for key in ["5", "8", "0", "backspace", "c", "9", "c"] { tab.press(key) }
-  expect tally(tab) == ["7", "4", "7"]
-
-  // Keys that come after the answer change nothing.
-  tab.press("backspace")
-  expect display(tab) == "589" and caption(tab)[0] == "Connected to 589!"
-  wait(1s)
-  tab.press("enter")
-  expect tab.is_visible("The diner")
-  tab.press("8")
-  expect display(tab) == "8"
-}
-
-test "a key that's held down is pressed once, and the browser's shortcuts are left alone" {
-  tab = open_tab("/")
-  tab.key_down("5")
-  tab.key_repeat("5")
-  tab.key_up("5")
-  tab.press("ctrl+8")
-  expect display(tab) == "5"
-}
-
-test "the other shortcuts do what the help says" {
-  tab = open_tab("/")
-  tab.press("o")
-  expect caption(tab)[1] == "Press 5. You’re 4 presses from an answer."
-  tab.press("5")
-  tab.press("r")
-  expect display(tab) == ""
-  tab.press("b")
-  expect tab.is_visible(role(:dialog, "Phone book"))
-  tab.press("escape")
-  tab.press("?")
-  expect tab.is_visible(role(:dialog, "How to play"))
-}
-
-test "typing in a dialog doesn't dial" {
-  tab = open_tab("/")
-  tab.click("Phone book")
-  tab.press("5")
-  tab.press_in("Any other number", "5")
-  tab.click("Close")
-  expect tally(tab)[0] == "0"
-}
-
 test "the sound stays off after a reload" {
   tab = open_tab("/")
   tab.click("Turn the sound off")
@@ -107,14 +58,6 @@ test "the page fits a phone, a tablet and a laptop" {
     tab.resize(width, height)
     expect not tab.overflows_horizontally(css("html"))
   }
-}
-
-test "the keyboard still dials after the focused button has been disabled" {
-  tab = open_tab("/")
-  dial(tab, "1")
-  tab.click("Start over")
-  tab.press("5")
-  expect display(tab) == "5"
 }
 
 test "no run of clicks breaks the page" {

@@ -1,6 +1,6 @@
 // Steps and questions that the page tests share.
 import json
-import test_tabs { BrowserTab, css, open_blank_tab, wait }
+import test_tabs { BrowserTab, css, open_blank_tab }
 import ./attempt { Kept }
 import ./book
 import ./number
@@ -68,17 +68,6 @@ pub fn dial(tab: BrowserTab, presses: Str) {
     button = button_for(key.label())
     if tab.attribute(button, "aria-disabled") == "true" { panic("{key.label()} is out of reach") }
     tab.click(button)
-  }
-}
-
-// Both taps go to the same place, whatever is there by the second.
-pub fn double_tap(tab: BrowserTab, label: Str, gap: Duration) {
-  (room, button) = (tab.bounding_box(css(".room")), tab.bounding_box(label))
-  (x, y) = (button.x + button.width / 2.0 - room.x, button.y + button.height / 2.0 - room.y)
-  for _ in 0..2 {
-    tab.finger_down(css(".room"), x, y)
-    tab.finger_up()
-    wait(gap)
   }
 }
 

@@ -1,5 +1,6 @@
+// Looking ahead with the mouse or the focus.
 import test_tabs { css, open_tab }
-import ./helpers { Device, arrows, button_for, caption, display, miniature, open_muted, tally }
+import ./helpers { arrows, button_for, caption, display, miniature, tally }
 
 with test_tabs
 
@@ -41,33 +42,4 @@ test "a look from before doesn't come back after starting over" {
   tab.press("enter")
   tab.fire_event("Start over", "click")
   expect display(tab) == "" and arrows(tab) == []
-}
-
-test "on a touch screen, one tap looks and a second presses" {
-  tab = open_muted("/", device: Device { has_touch: true })
-  tab.tap(button_for("4"))
-  tab.tap(button_for("5"))
-  expect display(tab) == "" and arrows(tab).size == 10
-  expect caption(tab)
-    == ["5 spins the rim clockwise.", "Then 8 would be in reach. Tap again to press."]
-  tab.tap(button_for("5"))
-  expect display(tab) == "5" and arrows(tab) == []
-
-  // The same spot has to be looked at afresh.
-  tab.tap(button_for("5"))
-  expect display(tab) == "5"
-}
-
-test "a tap on a key that's out of reach is refused at once" {
-  tab = open_muted("/", device: Device { has_touch: true })
-  tab.tap(button_for("0"))
-  expect caption(tab)[0] == "Your finger can’t reach 0 from there."
-}
-
-test "a touch that turns into a scroll doesn't swallow the next press" {
-  tab = open_muted("/", device: Device { has_touch: true })
-  tab.finger_down(button_for("5"), 10.0, 10.0)
-  tab.cancel_touch()
-  tab.press_in(button_for("5"), "enter")
-  expect display(tab) == "5"
 }

@@ -1,7 +1,7 @@
 // Working a call out in pencil.
 import test_tabs { BrowserTab, css, open_tab, wait }
 import ./helpers {
-  Device, button_for, caption, choose_in_the_book, count, dial, display, finger, layout, miniature,
+  button_for, caption, choose_in_the_book, count, dial, display, finger, layout, miniature,
   open_muted, ordinary_layout, plan, stars_won, tally,
 }
 
@@ -164,16 +164,6 @@ test "the telephone is a sketch just while the pencil is up" {
   expect tab.count(css(".telephone.sketch .keys.sketch")) == 1 and tab.is_visible(css(".loose"))
   tab.press(each("p", "d", "o", "r"))
   expect tab.count(css(".sketch, .loose")) == 0
-}
-
-test "one tap is enough in pencil, and it takes two again afterward" {
-  tab = open_muted("/?dial=747", device: Device { has_touch: true })
-  tab.press("p")
-  for label in ["7", "4"] { tab.tap(button_for(label)) }
-  expect plan(tab) == "7 4"
-  tab.press("d")
-  tab.tap(button_for("5"))
-  expect count(tab) == "2 / par 8" and caption(tab)[1].ends_with("Tap again to press.")
 }
 
 test "whatever drops a try drops its plan, and puts the pencil down" {

@@ -6,8 +6,8 @@ import ./attempt { Kept }
 import ./book
 import ./directory
 import ./helpers {
-  Device, address_in, button_for, caption, count, damage_notice, double_tap, failure_notice,
-  finish_the_book, jump_to, miniature, open_muted, phones, records_key, stars_won,
+  Device, address_in, button_for, caption, count, damage_notice, failure_notice, finish_the_book,
+  jump_to, miniature, open_muted, phones, records_key,
 }
 import ./number
 import ./phone { dialing, keys }
@@ -23,13 +23,13 @@ fn holds(outer: BoundingBox, inner: BoundingBox) -> Bool {
     and inner.y + inner.height <= outer.y + outer.height
 }
 
-fn key_boxes(tab: BrowserTab) -> List<BoundingBox> { tab.bounding_boxes(css(".spots button")) }
+pub fn key_boxes(tab: BrowserTab) -> List<BoundingBox> { tab.bounding_boxes(css(".spots button")) }
 
 fn window_of(screen: Device) -> BoundingBox {
   BoundingBox { x: 0.0, y: 0.0, width: F64(screen.width), height: F64(screen.height) }
 }
 
-fn expect_to_fit(tab: BrowserTab, screen: Device) {
+pub fn expect_to_fit(tab: BrowserTab, screen: Device) {
   // A step scrolls to its target if it has to.
   expect tab.bounding_box(css(".room")).y == 0.0 and not tab.overflows_horizontally(css("html"))
 
@@ -155,9 +155,9 @@ test "the longest captions fit" {
   expect_to_fit(tab, screen)
 }
 
-test "a call is worked out in pencil on the one screen, and a double tap on Dial it is no hint" {
+test "a call is worked out in pencil on the one screen" {
   set_time_limit(2m)
-  (screen, gap) = (each(phones), each(50ms, 500ms))
+  screen = each(phones)
   tab = open_muted("/?dial=747", device: screen)
   (before, pencil) = (key_boxes(tab), tab.bounding_box("Pencil"))
   tab.tap("Pencil")
@@ -167,40 +167,10 @@ test "a call is worked out in pencil on the one screen, and a double tap on Dial
   expect_to_fit(tab, screen)
 
   tab.tap("Rub out")
-  double_tap(tab, "Dial it", gap)
+  tab.tap("Dial it")
   wait(1s)
   expect count(tab) == "4 / par 8" and key_boxes(tab) == before
   expect_to_fit(tab, screen)
-  for label in ["Erase", "Erase", "7", "Call"] {
-    for _ in 0..2 { tab.tap(button_for(label)) }
-  }
-
-  expect stars_won(tab) == 3
-}
-
-test "no double tap on a pencil button starts over or asks the operator" {
-  set_time_limit(2m)
-  screen = each(phones)
-  tab = open_muted("/?dial=589", device: screen)
-  tab.press("5")
-  double_tap(tab, "Pencil", 150ms)
-  for key in ["p", "8"] { tab.press(key) }
-  double_tap(tab, "Pencil", 150ms)
-  expect count(tab) == "1 + 1 / par 4"
-  double_tap(tab, "Rub out", 150ms)
-  expect count(tab) == "1 + 0 / par 4"
-  for key in ["8", "9", "c"] { tab.press(key) }
-  double_tap(tab, "Dial it", 150ms)
-  wait(1s)
-  expect count(tab) == "4 / par 4" and stars_won(tab) == 3
-}
-
-test "a look by touch doesn't outlast the pencil, and let one tap press for real" {
-  tab = open_muted("/?dial=589", device: phones[0])
-  tab.tap(button_for("5"))
-  for _ in 0..2 { tab.fire_event("Pencil", "click") }
-  tab.tap(button_for("5"))
-  expect count(tab) == "0 / par 4"
 }
 
 test "the pencil's longest count and captions fit, after a try of any length" {

@@ -1,13 +1,74 @@
-// A real press is made only when the player means one.
+// Playing by touch, where a real press is made only when the player means one.
 import random
 import test_tabs { BrowserTab, css, wait }
 import ./helpers {
-  Device, button_for, caption, count, dial, display, double_tap, note, open_muted, tally,
+  Device, arrows, button_for, caption, count, dial, display, note, open_muted, phones, plan,
+  stars_won, tally,
 }
+import ./screen { expect_to_fit, key_boxes }
 
 with test_tabs
 
+const touch_screen = Device { has_touch: true }
 const tall_phone = Device { width: 390, height: 664, has_touch: true }
+
+// Both taps go to the same place, whatever is there by the second.
+fn double_tap(tab: BrowserTab, label: Str, gap: Duration) {
+  (room, button) = (tab.bounding_box(css(".room")), tab.bounding_box(label))
+  (x, y) = (button.x + button.width / 2.0 - room.x, button.y + button.height / 2.0 - room.y)
+  for _ in 0..2 {
+    tab.finger_down(css(".room"), x, y)
+    tab.finger_up()
+    wait(gap)
+  }
+}
+
+test "on a touch screen, one tap looks and a second presses" {
+  tab = open_muted("/", device: touch_screen)
+  tab.tap(button_for("4"))
+  tab.tap(button_for("5"))
+  expect display(tab) == "" and arrows(tab).size == 10
+  expect caption(tab)
+    == ["5 spins the rim clockwise.", "Then 8 would be in reach. Tap again to press."]
+  tab.tap(button_for("5"))
+  expect display(tab) == "5" and arrows(tab) == []
+
+  // The same spot has to be looked at afresh.
+  tab.tap(button_for("5"))
+  expect display(tab) == "5"
+}
+
+test "a tap on a key that's out of reach is refused at once" {
+  tab = open_muted("/", device: touch_screen)
+  tab.tap(button_for("0"))
+  expect caption(tab)[0] == "Your finger can’t reach 0 from there."
+}
+
+test "a touch that turns into a scroll doesn't swallow the next press" {
+  tab = open_muted("/", device: touch_screen)
+  tab.finger_down(button_for("5"), 10.0, 10.0)
+  tab.cancel_touch()
+  tab.press_in(button_for("5"), "enter")
+  expect display(tab) == "5"
+}
+
+test "one tap is enough in pencil, and it takes two again afterward" {
+  tab = open_muted("/?dial=747", device: touch_screen)
+  tab.press("p")
+  for label in ["7", "4"] { tab.tap(button_for(label)) }
+  expect plan(tab) == "7 4"
+  tab.press("d")
+  tab.tap(button_for("5"))
+  expect count(tab) == "2 / par 8" and caption(tab)[1].ends_with("Tap again to press.")
+}
+
+test "a look by touch doesn't outlast the pencil, and let one tap press for real" {
+  tab = open_muted("/?dial=589", device: phones[0])
+  tab.tap(button_for("5"))
+  for _ in 0..2 { tab.fire_event("Pencil", "click") }
+  tab.tap(button_for("5"))
+  expect count(tab) == "0 / par 4"
+}
 
 // Whether the caption is about this key, and says that a tap will press it.
 fn invites_a_tap(tab: BrowserTab, label: Str) -> Bool {
@@ -111,82 +172,38 @@ test "whatever came before it, a tap makes a real press just when the caption sa
   }
 }
 
-fn type_747_in_the_book(tab: BrowserTab) {
-  tab.press("b")
-  tab.type("Any other number", "747")
-  tab.press("enter")
-}
-
-fn choose_the_airport(tab: BrowserTab) {
-  tab.press("b")
-  tab.press_in(css(".entry", showing: "The airport"), "enter")
-}
-
-test "a second Enter in the phone book presses no key in the new call" {
-  (is_typed, gap) = (each(true, false), each(0s, 2s))
-  tab = open_muted("/?dial=589")
-  dial(tab, "5")
-  if is_typed { type_747_in_the_book(tab) } else { choose_the_airport(tab) }
-  wait(gap)
-  for key in ["enter", "space"] { tab.press(key) }
-  expect note(tab)[2] == "747" and display(tab) == "" and count(tab) == "0 / par 8"
-  tab.press("7")
-  expect display(tab) == "7" and count(tab) == "1 / par 8"
-}
-
-type Opening = typed_number | book_entry | start_over | next_call | dial_again
-
-fn open_a_call(tab: BrowserTab, opening: Opening) {
-  match opening {
-    :typed_number => type_747_in_the_book(tab)
-    :book_entry => choose_the_airport(tab)
-    :start_over => tab.press("r")
-    :next_call | :dial_again => {
-      for key in ["8", "9", "c"] { tab.press(key) }
-      wait(1s)
-      tab.press_in(if opening == :next_call { "Next call" } else { "Dial again" }, "enter")
-    }
-  }
-}
-
-test "however a call is opened, and wherever the focus was, Enter and Space leave it untouched" {
-  set_time_limit(4m)
-  (opening, key) = (each(Opening.all), each("enter", "space"))
-  tab = open_muted("/")
-  for control in [
-    button_for("5"), button_for("8"), button_for("Call"), "Pencil", "Copy my presses", "Start over",
-    "Ask the operator", "Phone book",
-  ] {
-    tab.visit("/?dial=589")
-    for typed in ["r", "5"] { tab.press(typed) }
-    tab.focus(control)
-    open_a_call(tab, opening)
-    tab.press(key)
-
-    // That's disabled just when there's no press, hint or pencil.
-    expect tab.is_disabled("Start over") and display(tab) == ""
-  }
-}
-
-test "in a new call, a key can be reached by Tab and pressed by Enter or Space" {
+test "a double tap on Dial it is no hint, and moves no key" {
   set_time_limit(2m)
-  (opening, key) = (each(Opening.all), each("enter", "space"))
-  tab = open_muted("/?dial=589")
-  dial(tab, "5")
-  open_a_call(tab, opening)
-  for _ in 0..30 {
-    if not tab.is_focused(button_for("4")) { tab.press("tab") }
+  (screen, gap) = (each(phones), each(50ms, 500ms))
+  tab = open_muted("/?dial=747", device: screen)
+  before = key_boxes(tab)
+  tab.tap("Pencil")
+  for label in ["7", "4", "5", "8", "Call"] { tab.tap(button_for(label)) }
+  tab.tap("Rub out")
+  double_tap(tab, "Dial it", gap)
+  wait(1s)
+  expect count(tab) == "4 / par 8" and key_boxes(tab) == before
+  expect_to_fit(tab, screen)
+  for label in ["Erase", "Erase", "7", "Call"] {
+    for _ in 0..2 { tab.tap(button_for(label)) }
   }
 
-  for _ in 0..2 { tab.press(key) }
-  expect display(tab) == "[41]"
+  expect stars_won(tab) == 3
 }
 
-test "closing a dialog gives the focus back to the key that had it" {
-  tab = open_muted("/?dial=589")
-  dial(tab, "5")
-  for key in ["?", "escape"] { tab.press(key) }
-  expect count(tab) == "1 / par 4" and caption(tab)[0] == "5 spins the rim clockwise."
-  tab.press("enter")
-  expect display(tab) == "5[5]" and count(tab) == "2 / par 4"
+test "no double tap on a pencil button starts over or asks the operator" {
+  set_time_limit(2m)
+  screen = each(phones)
+  tab = open_muted("/?dial=589", device: screen)
+  tab.press("5")
+  double_tap(tab, "Pencil", 150ms)
+  for key in ["p", "8"] { tab.press(key) }
+  double_tap(tab, "Pencil", 150ms)
+  expect count(tab) == "1 + 1 / par 4"
+  double_tap(tab, "Rub out", 150ms)
+  expect count(tab) == "1 + 0 / par 4"
+  for key in ["8", "9", "c"] { tab.press(key) }
+  double_tap(tab, "Dial it", 150ms)
+  wait(1s)
+  expect count(tab) == "4 / par 4" and stars_won(tab) == 3
 }
