@@ -1,15 +1,87 @@
-// Saved records that have been damaged.
+// Saving the records: in several tabs, when storage is full, and when what's saved is damaged.
 import json
 import random
-import test_tabs { open_tab }
+import test_tabs { css, open_tab, wait }
 import ./book
 import ./helpers {
-  damage_notice, dial, note, open_muted, records_key, stars_in_the_book, unread_records_key,
+  damage_notice, dial, failure_notice, note, open_muted, records_key, stars_in_the_book, tally,
+  unread_records_key,
 }
 import ./number
 import ./score { Records, Score }
 
 with test_tabs
+
+test "a worse try leaves the record alone" {
+  tab = open_tab("/")
+  dial(tab, "589C")
+  wait(1s)
+  tab.click("Dial again")
+  dial(tab, "580<C9C")
+  expect tally(tab) == ["7", "4", "4"] and tab.count(css(".progress .earned")) == 3
+}
+
+test "two tabs that dial at the same time keep both records" {
+  (first, second) = (open_tab("/?dial=589"), open_tab("/?dial=86"))
+  dial(first, "58")
+  dial(second, "860<")
+  dial(first, "9C")
+  dial(second, "C")
+  expect stars_in_the_book(first) == "6 of 54 stars"
+}
+
+test "a tab that slept through another's record doesn't write over it" {
+  tab = open_tab("/")
+  other = `{"best":{"86":{"stars":3,"presses":5}}}`
+  tab.store(:local, records_key, other, is_heard: false)
+  dial(tab, "589C")
+  tab.reload()
+  expect stars_in_the_book(tab) == "6 of 54 stars"
+}
+
+test "a record that couldn't be saved is reported, and is saved with the next one" {
+  tab = open_tab("/")
+  tab.set_storage_full(true)
+  dial(tab, "589C")
+  wait(1s)
+  expect tab.is_visible(failure_notice)
+  tab.set_storage_full(false)
+  tab.click("Next call")
+  dial(tab, "860<C")
+  tab.reload()
+  expect stars_in_the_book(tab) == "6 of 54 stars"
+}
+
+test "the notice of a failed save stays until that save has been made" {
+  tab = open_tab("/")
+  tab.set_storage_full(true)
+  for _ in 0..2 {
+    dial(tab, "589C")
+    tab.press("r")
+    expect tab.is_visible(failure_notice)
+  }
+
+  tab.set_storage_full(false)
+  tab.click("Turn the sound off")
+  expect tab.is_visible(failure_notice)
+  dial(tab, "589C")
+  expect not tab.is_visible(failure_notice)
+
+  tab.set_storage_full(true)
+  tab.click("Turn the sound on")
+  expect tab.is_visible(failure_notice)
+  tab.set_storage_full(false)
+  tab.click("Turn the sound off")
+  expect not tab.is_visible(failure_notice)
+}
+
+test "records that can't be read don't stop the game" {
+  tab = open_tab("/")
+  tab.store(:local, records_key, `{"best":{"589":{"stars":9,"presses":-1}}}`)
+  tab.reload()
+  dial(tab, "589C")
+  expect tally(tab) == ["4", "4", "4"]
+}
 
 const nine_stars_for_the_diner = `{"best":{"589":{"stars":3,"presses":4},`
   + `"86":{"stars":9,"presses":5},"24":{"stars":2,"presses":9}}}`

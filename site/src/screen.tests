@@ -1,6 +1,6 @@
-// The whole game has to be on a phone's screen at once.
+// The fit. The whole game has to be on a phone's screen at once.
 import random
-import test_tabs { BoundingBox, BrowserTab, css, wait }
+import test_tabs { BoundingBox, BrowserTab, css, open_tab, wait }
 import time
 import ./attempt { Kept }
 import ./book
@@ -283,4 +283,12 @@ test "whatever can't be saved, the player is told, and nothing is covered or mov
   expect tab.is_visible(damage_notice) == is_damaged
   expect key_boxes(tab) == before
   expect_the_failure_to_cover_nothing(tab, screen)
+}
+
+test "the page fits a phone, a tablet and a laptop" {
+  tab = open_tab("/?dial=8675309")
+  for (width, height) in [(320, 640), (390, 750), (740, 900), (1090, 700), (1366, 680)] {
+    tab.resize(width, height)
+    expect not tab.overflows_horizontally(css("html"))
+  }
 }
