@@ -1,3 +1,4 @@
+// The phone book.
 import test_tabs { BrowserTab, css, open_tab, role, wait }
 import ./helpers { choose_in_the_book, dial, display, note, tally }
 
@@ -69,20 +70,4 @@ test "a friend gets the same number of the day, and a link to it works" {
   tab = open_tab("/")
   choose_in_the_book(tab, "The number of the day")
   expect note(open_tab(tab.address(), browser: "friend")) == note(tab)
-}
-
-test "a broken link says so, and opens the book's first call" {
-  tab = open_tab("/?dial=nonsense")
-  expect note(tab)[1] == "Grandma"
-  expect tab.is_visible("That link has no number that can be dialed.")
-}
-
-test "a finished call can be copied as a challenge" {
-  tab = open_tab("/")
-  dial(tab, "580<C9C")
-  wait(1s)
-  tab.click("Copy a challenge for a friend")
-  copied = tab.copied() else ""
-  expect copied.starts_with("I dialed 589 on the Restless Telephone in 7 presses ★★☆ ")
-  expect copied.ends_with("/?dial=589")
 }

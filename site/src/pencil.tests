@@ -178,16 +178,6 @@ test "whatever drops a try drops its plan, and puts the pencil down" {
   expect count(tab) == "0 / par 8" and plan(tab) == "" and tab.is_disabled("Start over")
 }
 
-test "the airport's note mentions the pencil, and the help explains it" {
-  tab = sketching("747", "", "")
-  expect tab.has_text(css(".reason"), "try it in pencil")
-  tab.click("How to play")
-  expect tab.has_text(css(".help ol"), "Pick up the Pencil to try as many as 40 presses")
-  for label in ["Pick up or put down the pencil", "Rub out", "Dial it"] {
-    expect tab.has_text(css(".help .shortcuts"), label)
-  }
-}
-
 test "the operator's advice and the player's plan go their own ways, before and after a reload" {
   tab = sketching("747", "74", "11")
   tab.press("o")

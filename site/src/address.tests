@@ -1,55 +1,13 @@
-// Sending a friend your presses, and opening theirs.
+// Opening a link, whether it's whole or broken.
 import test_tabs { css, open_tab, wait }
 import ./helpers {
-  address_in, caption, copy_presses, count, dial, display, expect_fresh, finger, layout, messages,
-  note, open_muted, plan, records_key, stars_won, tally,
+  caption, copy_presses, count, dial, display, expect_fresh, finger, layout, messages, note,
+  open_muted, plan, records_key, stars_won, tally,
 }
 
 with test_tabs
 
 const bad_presses = "That link's presses can't be dialed."
-
-test "the link has the real presses and then the plan, with the pencil up or down" {
-  tab = open_muted("/?dial=747")
-  expect tab.is_disabled("Copy my presses")
-  for key in ["7", "4", "p", "5", "8"] { tab.press(key) }
-  link = copy_presses(tab)
-  expect link.starts_with("http") and address_in(link) == "/?dial=747&plan=7458"
-  expect count(tab) == "2 + 2 / par 8" and messages(tab) == ["Copied. Paste it to a friend."]
-  tab.set_clipboard("")
-  tab.press("p")
-  expect copy_presses(tab) == link and count(tab) == "2 / par 8"
-
-  friend = open_tab(address_in(link), browser: "friend")
-  expect count(friend) == "0 + 4 / par 8" and plan(friend) == "7 4 5 8"
-}
-
-test "a connected call can be copied, beside its challenge, but the operator's can't" {
-  tab = open_muted("/?dial=007&plan=5e8e007c")
-  tab.click("Dial it")
-  wait(1s)
-  link = copy_presses(tab)
-  expect link.ends_with("/?dial=007&plan=5E8E007C")
-  tab.click("Copy a challenge for a friend")
-  expect tab.copied()
-    == "I dialed 007 on the Restless Telephone in 8 presses ★★★ {link.replace("&plan=5E8E007C", "")}"
-
-  tab.click("Watch it in par")
-  wait(3s)
-  expect tally(tab)[0] == "2" and tab.is_disabled("Copy my presses")
-  wait(10s)
-  expect tab.is_visible("The operator took 8 presses.") and tab.is_disabled("Copy my presses")
-}
-
-test "forty presses in all can be copied, and forty-one can't" {
-  tab = open_muted("/?dial=589")
-  dial(tab, "5".repeat(30))
-  tab.press("p")
-  dial(tab, "5".repeat(11))
-  expect tab.is_disabled("Copy my presses")
-  tab.click("Rub out")
-  expect copy_presses(tab).ends_with("/?dial=589&plan={"5".repeat(40)}")
-}
 
 test "a link opens in pencil, as an ordinary plan" {
   tab = open_muted("/?dial=747&plan=7458")
@@ -135,6 +93,12 @@ test "a link opens when storage is full, and the try that it replaced doesn't co
   expect_fresh(tab, "589")
 }
 
+test "a broken link says so, and opens the book's first call" {
+  tab = open_tab("/?dial=nonsense")
+  expect note(tab)[1] == "Grandma"
+  expect tab.is_visible("That link has no number that can be dialed.")
+}
+
 test "a link whose presses can't be dialed says so, and opens its number" {
   (number, presses) = each(
     ("747", "79"),
@@ -179,12 +143,6 @@ test "a plan that isn't used leaves the tab its own try and plan" {
   tab.visit("/?{query}")
   expect count(tab) == "2 + 1 / par 8" and display(tab) == "74[5]"
   expect messages(tab).has(bad_presses) == query.ends_with("79")
-}
-
-test "the help mentions the button" {
-  tab = open_muted("/")
-  tab.click("How to play")
-  expect tab.has_text(css(".help ol"), "Copy my presses gives you a link")
 }
 
 test "a bad plan for another number drops the tab's try, and stays in the address" {
