@@ -38,7 +38,7 @@ These fill out the brief in SPEC.md. Those marked **Always** must hold whatever 
 - Erase and Call are moved about and have to be reached like the rest, but they move nothing themselves.
 - **Always:** Erase takes off only the last digit, if there is one, and never restores the layout.
 - **Always:** Call connects just when the display is exactly the number. Otherwise it only moves the finger.
-- **Always:** A real press counts, and can't be taken back except by starting over.
+- **Always:** Every real press in reach counts, and can't be taken back except by starting over.
 - The key that you need next is Erase if the display has a wrong digit, Call if it has the whole number, and otherwise the next digit.
 
 | Digit | Its habit | Digit | Its habit |
@@ -57,7 +57,7 @@ These fill out the brief in SPEC.md. Those marked **Always** must hold whatever 
 - **Always:** A hint stays counted to the end of its try. It counts in no other, so you may start over and copy the hints, or the operator's call, for three stars.
 - If the operator finds no hint among 50,000 positions, they tell you to start over, which isn't a hint. That never happens while you can make par, or when you've just followed a hint and not reloaded since. In the book it takes at least five presses, but on the hardest numbers one can do it.
 - Asking takes hardly more time or memory in a long try than in a short one.
-- Once you've connected, the operator will show you the call in par. That call takes none of your presses, and earns nothing.
+- Once you've connected, the operator will show you the call in par. You can't press a key in that call, and it earns nothing.
 
 ### The pencil
 
@@ -73,7 +73,7 @@ These fill out the brief in SPEC.md. Those marked **Always** must hold whatever 
 ### Links
 
 - A link such as `?dial=404` opens that number, and the challenge that you can copy after a call has such a link.
-- Copy my presses gives a link such as `?dial=747&plan=7458EE7C`, where E is Erase and C is Call. It has the real presses and then the plan, whether the pencil is up or down, and after the call has connected too. It needs 1 to 40 presses in all, and can't copy the operator's call.
+- Copy my presses gives a link such as `?dial=747&plan=7458EE7C`, where E is Erase and C is Call. It has the real presses and then the plan, whether the pencil is up or down, and after the call has connected too. The button is disabled when there are no presses or more than 40 in all, and for the operator's call.
 - That link starts a fresh try, with the pencil up and its presses as an ordinary plan, even in a tab that was partway through that number. The tab keeps the plan at once, and the address goes back to just the number, so a reload doesn't open the link again.
 - **Always:** Opening a link makes no real press, changes no record and isn't a hint.
 - A small e or c is read as a capital. An empty plan is no plan, and a plan without a number that can be dialed is ignored.
@@ -83,7 +83,7 @@ These fill out the brief in SPEC.md. Those marked **Always** must hold whatever 
 
 - A reload silently brings back an unfinished try, and whether it has had a hint, but not the hint itself. It also brings back the plan and the pencil, even before any real press.
 - Each tab keeps its own try. A link in a new tab starts fresh, and so does an address that names another number. Duplicate Tab copies the try, and the two then go their own ways.
-- A tab doesn't keep a connected call, the operator's call, or one that you haven't touched and that has no plan. A reload then opens the address's number, or else the first call in the book that hasn't been made.
+- A tab doesn't keep a connected call, the operator's call, or one that the page has opened and you haven't touched, unless it has a link's plan. A reload then opens the address's number, or else the first call in the book that hasn't been made.
 - Start over, R, Next call and a choice in the phone book drop the try for good, without asking. Whatever drops a try drops its plan, and puts the pencil down.
 - If a try can't be saved, play goes on. A reload starts fresh if the try wasn't saved, can't be read, has a press that would be refused, or would connect. If only its plan is missing, or can't be read or played, the try comes back with the pencil down.
 
@@ -110,7 +110,7 @@ These fill out the brief in SPEC.md. Those marked **Always** must hold whatever 
 - Closing a dialog gives the focus back to the key that had it, so Enter then presses that key.
 - A stylus counts as a mouse, so one tap of it presses.
 - On a phone, a toast may lie over the header's buttons. One that shows a link which couldn't be copied lasts only five seconds.
-- Opening a link can drop your unfinished try without asking, and Back can show a try as an earlier page left it, without a later hint.
+- Opening a link can drop your unfinished try without asking, and Back can show a try as an earlier page left it, without later presses or hints.
 - A browser that's killed can lose the last minute's records, and the page can't bring back text that it has set aside.
 - Typing E doesn't press Erase. A number may be written with spaces and hyphens, but one with a dot or a long dash is turned down.
 
@@ -124,15 +124,15 @@ The proofs hold for every number and every sequence of presses, and site/src/rul
 - **The pencil** leaves the real try alone, and each move changes the plan as the rules say. Dial it gives just the telephone and the score that the sketch promised, and the pencil's sum is never too high.
 - **A copied link** opens on exactly the sender's telephone, in a try with no real press, hint or score. A plan is opened just when all of it can be dialed. That E and C are written as capitals is only tested.
 - **A kept try and its plan** read back as they were saved, and are resumed just when the rules allow. Once damaged text has been split into records, none that can be read is lost, and none is made up. Splitting it is only tested.
-- **Across the page,** only a try adds a score or asks the operator. Only saving a score, keeping the try and the sound's button write to storage. Opening a link saves no score. That, resuming a try, moving the pencil and rubbing out play no tones.
+- **Across the page,** only a try adds a score or asks the operator. Only saving a score, keeping the try and the sound's button write to storage. Opening a link saves no score. No tone is played by opening a link, resuming a try, picking the pencil up or putting it down, or rubbing out.
 
-The proofs leave out time, memory and the page around the rules, which passes on each click, reads and writes the address and storage, and draws the game. So they wouldn't stop a change that gave a free hint, forgot to save a try, or wrote over the records.
+The proofs leave out time, memory and the page around the rules, which passes on each click, reads and writes the address and storage, and draws the game. So they wouldn't stop a change that gave a free hint, forgot to save a try, or wrote over the records, and they don't cover the Back button.
 
 ## What's only tested
 
 - **The page.** Tests play the whole book by mouse, try the keyboard and touch, and read back what's shown. They also try two tabs, full storage, damaged saves and broken links. Random sessions are compared after every step with a plain telephone, in model.tests, which shares no code with the real one.
 - **That a sequence is always found.** It is for every number of two to four digits, a sample of longer ones, the three hardest, and a year of daily numbers. Runs by hand found one for all the rest, using a copy of the search in C for seven digits. The hardest needed 107,108 of the 200,000 positions that are allowed. Those runs would need repeating if the habits or the search's order changed.
-- **What asking costs.** Tries of up to 5,000 presses have to be answered in about the memory that a hard try of four needs. Tries of up to 40 have to get a hint whenever a plain search finds one.
+- **What asking costs.** Tries of up to 5,000 presses have to be answered in about the memory that a hard try of four needs, and their hints have to lead to an answer. Tries of up to 40 have to get a hint whenever a plain search finds one.
 - **The phone book.** Tests check its pars, the choice of the next call and of the day's number, and the reading of a typed number.
 - **The fit, the list and the arrows.** Chromium measures them, with the fonts of the machine that runs the tests.
 
