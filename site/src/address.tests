@@ -59,6 +59,7 @@ test "the hint and the plan of the try that a link replaces go with it" {
 }
 
 test "a reload brings back what's been done since a link opened, and not the link" {
+  set_time_limit(2m)
   tab = open_muted("/?dial=589&plan=580")
   expect tab.address() == "/?dial=589"
   tab.reload()

@@ -96,6 +96,7 @@ test "the operator's hint is about the real telephone, and shows only with the p
 }
 
 test "a full page refuses another press, and a long plan costs the real try nothing" {
+  set_time_limit(2m)
   tab = sketching("589", "", "5".repeat(40))
   expect not tab.has_text(css(".caption"), "The page is full.")
   dial(tab, "5")

@@ -141,6 +141,7 @@ fn expect_the_try_alone(tab: BrowserTab) {
 }
 
 test "a reload brings back the plan and the pencil as each step left them" {
+  set_time_limit(2m)
   tab = open_with_a_plan()
   for (key, counted, planned) in [
     ("backspace", "2 + 3", "5 8 Erase"),

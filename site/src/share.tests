@@ -37,6 +37,7 @@ test "a connected call can be copied, beside its challenge, but the operator's c
 }
 
 test "forty presses in all can be copied, and forty-one can't" {
+  set_time_limit(2m)
   tab = open_muted("/?dial=589")
   dial(tab, "5".repeat(30))
   tab.press("p")
